@@ -1,0 +1,51 @@
+// A rectangle of values, which can be read a row or a column at a time.
+
+pub type Side = Size where it >= 1
+
+// Positions count from 0 at the top left. People are shown them counting from 1.
+pub data Cell { x: Int, y: Int }
+
+pub type Line = row(Int) | column(Int)
+
+// Returns the cell that's this far along the line.
+pub fn Line.cell(self, at: Int) -> Cell {
+  match self {
+    :row(y) => Cell { x: at, y }
+    :column(x) => Cell { x, y: at }
+  }
+}
+
+pub type Grid<T> {
+  pub readonly width: Side,
+  pub readonly height: Side,
+  pub readonly rows: List<List<T>>,
+}
+  claim @rows.size == @height
+  claim every row in @rows { row.size == @width }
+
+pub fn filled_by<T: Plain>(width: Side, height: Side, value: fn(Cell) -> T) -> Grid<T> {
+  rows = List.filled_by(height, y => List.filled_by(width, x => value(Cell { x, y })))
+  Grid { width, height, rows }
+}
+
+pub fn Grid.has(self, cell: Cell) -> Bool { 0 <= cell.x < @width and 0 <= cell.y < @height }
+
+pub fn Grid.at<T: Plain>(self, cell: Cell) -> T { @rows[cell.y][cell.x] }
+
+pub fn Grid.set<T: Plain>(edit self, cell: Cell, value: T) { @rows[cell.y][cell.x] = value }
+
+pub fn Grid.line<T: Plain>(self, line: Line) -> List<T> {
+  match line {
+    :row(y) => @rows[y]
+    :column(x) => @rows.map(row => row[x])
+  }
+}
+
+test "rows read left to right, and columns top to bottom" {
+  var numbers = filled_by(3, 2, cell => cell.y * 10 + cell.x)
+  numbers.set(Cell { x: 2, y: 0 }, 99)
+  expect numbers.line(:row(0)) == [0, 1, 99]
+  expect numbers.line(:column(2)) == [99, 12]
+  expect numbers.at(Line.column(1).cell(1)) == 11
+  expect numbers.has(Cell { x: 2, y: 1 }) and not numbers.has(Cell { x: 1, y: 2 })
+}

@@ -1,0 +1,72 @@
+// The numbers beside each row and column.
+import ./grid { Line, Side }
+import ./pictures { Picture }
+
+pub type RunLength = Size where it >= 1
+
+// The lengths of a line's filled runs, in order. An empty line has none.
+pub type Clue = List<RunLength>
+
+pub spec fn ends_filled(cells: [Bool]) -> Bool { cells.size > 0 and cells[cells.size - 1] }
+
+// What a clue means. A filled cell lengthens the run just before it, or else starts a new one.
+pub spec fn runs(cells: [Bool]) -> [Int] {
+  claim every run in result { run >= 1 }
+  claim if ends_filled(cells) { result.size > 0 }
+
+  if cells.size == 0 { return [] }
+  rest = cells[..cells.size - 1]
+  earlier = runs(rest)
+  if not ends_filled(cells) { return earlier }
+  if not ends_filled(rest) { return earlier + [1] }
+  earlier[..earlier.size - 1] + [earlier[earlier.size - 1] + 1]
+}
+
+pub fn clue_of(cells: [Bool]) -> Clue {
+  claim result == runs(cells)
+
+  var clue = Clue()
+  for at, is_filled in cells {
+    invariant clue == runs(cells[..at])
+
+    if not is_filled { continue }
+    if at > 0 and cells[at - 1] { clue[clue.size - 1] += 1 } else { clue.push(1) }
+  }
+
+  clue
+}
+
+// Returns the numbers that are printed for a clue. By custom, an empty line has a 0.
+pub fn numbers(clue: Clue) -> List<Text> {
+  if clue.is_empty() { ["0"] } else { clue.map(run => "{run}") }
+}
+
+// All that a solver is given.
+pub data Clues { rows: List<Clue>, columns: List<Clue> } where rows.size >= 1 and columns.size >= 1
+
+pub fn Clues.width(self) -> Side { @columns.size }
+pub fn Clues.height(self) -> Side { @rows.size }
+
+pub fn Clues.of(self, line: Line) -> read Clue {
+  match line {
+    :row(y) => @rows[y]
+    :column(x) => @columns[x]
+  }
+}
+
+// Whether these are exactly the picture's clues, which makes it a solution to them.
+pub spec fn describe(given: Clues, picture: Picture) -> Bool {
+  given.rows.size == picture.height
+    and given.columns.size == picture.width
+    and (every y in 0..picture.height { given.rows[y] == runs(picture.rows[y]) })
+    and (every x in 0..picture.width { given.columns[x] == runs(picture.rows.map(row => row[x])) })
+}
+
+pub fn for_picture(picture: Picture) -> Clues {
+  claim describe(result, picture)
+
+  Clues {
+    rows: List.filled_by(picture.height, y => clue_of(picture.line(:row(y)))),
+    columns: List.filled_by(picture.width, x => clue_of(picture.line(:column(x)))),
+  }
+}

@@ -1,0 +1,83 @@
+// Finds all that one line's clue says about its cells, given those that are already known.
+//
+// The clue is spelled out as a pattern, with one gap around each run, so 2 1 becomes ".##.#.". To
+// fill the line is to walk along the pattern, one place for each cell, lingering only on gaps. A
+// cell is settled if every walk that fits the known cells gives it the same value.
+import ./clues { Clue }
+
+pub type Mark = unknown | filled | empty
+
+pub fn Mark.allows(self, is_filled: Bool) -> Bool {
+  match self {
+    :unknown => true
+    :filled => is_filled
+    :empty => not is_filled
+  }
+}
+
+// Returns the known cells along with any that follow from them.
+pub fn deduce(clue: Clue, known: [Mark]) -> List<Mark> {
+  pattern = pattern_of(clue)
+  reached = places_reached(pattern, known)
+
+  // Going back from the end, `live` keeps just the places from which a walk can finish.
+  var marks = copy known, live = finishing_places(reached[known.size])
+  for at in reverse 0..known.size {
+    if known[at] is :unknown { marks[at] = common_mark(pattern, live) }
+    live = step_back(pattern, live, reached[at])
+  }
+
+  marks
+}
+
+fn pattern_of(clue: Clue) -> List<Bool> {
+  var pattern: List<Bool> = [false]
+  for run in clue {
+    pattern.grow_by(run, true)
+    pattern.push(false)
+  }
+
+  pattern
+}
+
+// A set of places in a pattern, with a flag for each.
+type Places = List<Bool>
+
+// Returns where a walk can be after no cells, after one, and so on to the end of the line.
+fn places_reached(pattern: [Bool], known: [Mark]) -> List<Places> {
+  var reached: List<Places> = [List.filled_by(pattern.size, place => place == 0)]
+  for at, mark in known { reached.push(step_forward(pattern, reached[at], mark)) }
+  reached
+}
+
+fn step_forward(pattern: [Bool], from: [Bool], mark: Mark) -> Places {
+  List.filled_by(pattern.size, place => {
+    arrives = place > 0 and from[place - 1]
+    lingers = from[place] and not pattern[place]
+    (arrives or lingers) and mark.allows(pattern[place])
+  })
+}
+
+// A walk ends on the last run's last cell, or in the gap after it.
+fn finishing_places(reached: [Bool]) -> Places {
+  List.filled_by(reached.size, place => reached[place] and place >= reached.size - 2)
+}
+
+// Returns the places in `reached` that are one step before a place in `live`.
+fn step_back(pattern: [Bool], live: [Bool], reached: [Bool]) -> Places {
+  List.filled_by(pattern.size, place => {
+    moves_on = place + 1 < pattern.size and live[place + 1]
+    lingers = live[place] and not pattern[place]
+    reached[place] and (moves_on or lingers)
+  })
+}
+
+fn common_mark(pattern: [Bool], live: [Bool]) -> Mark {
+  var can_be_filled = false, can_be_empty = false
+  for place, is_live in live {
+    can_be_filled = can_be_filled or (is_live and pattern[place])
+    can_be_empty = can_be_empty or (is_live and not pattern[place])
+  }
+
+  if can_be_filled == can_be_empty { :unknown } else if can_be_filled { :filled } else { :empty }
+}

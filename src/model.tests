@@ -28,3 +28,18 @@ pub fn deduce_by_trying(truth: [Bool], known: [Mark]) -> List<Mark> {
     if fitting.all(filling => filling[at] == truth[at]) { mark_for(truth[at]) } else { :unknown }
   })
 }
+
+// Goes over every row and column until nothing changes, and returns the rows of what's known.
+pub fn solve_by_trying(truth: [List<Bool>]) -> List<List<Mark>> {
+  var known = truth.map(row => row.map(_ => Mark.unknown))
+  loop {
+    before = known
+    for y, row in truth { known[y] = deduce_by_trying(row, known[y]) }
+    for x in 0..truth[0].size {
+      column = deduce_by_trying(truth.map(row => row[x]), known.map(row => row[x]))
+      for y, mark in column { known[y][x] = mark }
+    }
+
+    if known == before { return known }
+  }
+}

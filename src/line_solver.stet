@@ -3,7 +3,9 @@
 // The clue is spelled out as a pattern, with one gap around each run, so 2 1 becomes ".##.#.". To
 // fill the line is to walk along the pattern, one place for each cell, lingering only on gaps. A
 // cell is settled if every walk that fits the known cells gives it the same value.
-import ./clues { Clue }
+import ./clues { Clue, ends_filled, runs }
+
+part proofs/line_solver
 
 pub type Mark = unknown | filled | empty
 
@@ -15,24 +17,57 @@ pub fn Mark.allows(self, is_filled: Bool) -> Bool {
   }
 }
 
+pub spec fn agrees(filling: [Bool], marks: [Mark]) -> Bool {
+  filling.size == marks.size and every at, mark in marks {
+    (if mark is :filled { filling[at] }) and (if mark is :empty { not filling[at] })
+  }
+}
+
+// Whether every way to fill a line that has this clue and agrees with `before` agrees with `after`.
+pub spec fn follows(clue: [Int], before: [Mark], after: [Mark]) -> Bool {
+  every filling: [Bool] {
+    if runs(filling) == clue and agrees(filling, before) { agrees(filling, after) }
+  }
+}
+
 // Returns the known cells along with any that follow from them.
 pub fn deduce(clue: Clue, known: [Mark]) -> List<Mark> {
+  claim follows(clue, known, result)
+  claim result.size == known.size
+  claim every at, mark in known { mark is :unknown or result[at] == mark }
+
   pattern = pattern_of(clue)
   reached = places_reached(pattern, known)
 
   // Going back from the end, `live` keeps just the places from which a walk can finish.
   var marks = copy known, live = finishing_places(reached[known.size])
   for at in reverse 0..known.size {
+    invariant marks.size == known.size and live.size == pattern.size
+    invariant every i, mark in known { mark is :unknown or marks[i] == mark }
+    invariant every filling: [Bool] {
+      if fits(filling, pattern, known) { live[place_after(filling, at)] and agrees(filling, marks) }
+    }
+
     if known[at] is :unknown { marks[at] = common_mark(pattern, live) }
     live = step_back(pattern, live, reached[at])
+  }
+
+  prove every filling: [Bool] {
+    if runs(filling) == clue { walks(filling, pattern) }
+  } by {
+    walks_its_pattern(filling)
   }
 
   marks
 }
 
 fn pattern_of(clue: Clue) -> List<Bool> {
+  claim result == spelled(clue)
+
   var pattern: List<Bool> = [false]
-  for run in clue {
+  for at, run in clue {
+    invariant pattern == spelled(clue[..at])
+
     pattern.grow_by(run, true)
     pattern.push(false)
   }
@@ -45,8 +80,21 @@ type Places = List<Bool>
 
 // Returns where a walk can be after no cells, after one, and so on to the end of the line.
 fn places_reached(pattern: [Bool], known: [Mark]) -> List<Places> {
+  claim result.size == known.size + 1 and every places in result { places.size == pattern.size }
+  claim every filling: [Bool] {
+    if fits(filling, pattern, known) { stays_within(filling, result) }
+  }
+
   var reached: List<Places> = [List.filled_by(pattern.size, place => place == 0)]
-  for at, mark in known { reached.push(step_forward(pattern, reached[at], mark)) }
+  for at, mark in known {
+    invariant reached.size == at + 1 and every places in reached { places.size == pattern.size }
+    invariant every filling: [Bool] {
+      if fits(filling, pattern, known) { stays_within(filling, reached) }
+    }
+
+    reached.push(step_forward(pattern, reached[at], mark))
+  }
+
   reached
 }
 
@@ -73,8 +121,19 @@ fn step_back(pattern: [Bool], live: [Bool], reached: [Bool]) -> Places {
 }
 
 fn common_mark(pattern: [Bool], live: [Bool]) -> Mark {
+  require live.size == pattern.size
+  claim every place, is_live in live {
+    if is_live { result.allows(pattern[place]) }
+  }
+
   var can_be_filled = false, can_be_empty = false
   for place, is_live in live {
+    invariant every seen in 0..place {
+      if live[seen] {
+        if pattern[seen] { can_be_filled } else { can_be_empty }
+      }
+    }
+
     can_be_filled = can_be_filled or (is_live and pattern[place])
     can_be_empty = can_be_empty or (is_live and not pattern[place])
   }

@@ -41,6 +41,15 @@ pub fn Grid.line<T: Plain>(self, line: Line) -> List<T> {
   }
 }
 
+pub fn Grid.set_line<T: Plain>(edit self, line: Line, values: [T]) {
+  require values.size == if line is :row(_) { @width } else { @height }
+
+  match line {
+    :row(y) => @rows[y] = values
+    :column(x) => for y, value in values { @rows[y][x] = value }
+  }
+}
+
 test "rows read left to right, and columns top to bottom" {
   var numbers = filled_by(3, 2, cell => cell.y * 10 + cell.x)
   numbers.set(Cell { x: 2, y: 0 }, 99)

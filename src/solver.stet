@@ -1,7 +1,8 @@
 // Solves a puzzle from its clues alone, one line at a time, and never guesses.
 import ./clues { Clues }
-import ./grid { Grid, Line }
-import ./line_solver { Mark }
+import ./grid { Cell, Grid, Line }
+import ./line_solver { Mark, follows }
+import ./pictures { Picture }
 
 // What's known about each cell.
 pub type Board = Grid<Mark>
@@ -9,10 +10,74 @@ pub type Board = Grid<Mark>
 // One step of a solution. A round looks at the rows and then the columns, and the first is 1.
 pub data Hint { line: Line, round: Int, before: List<Mark>, after: List<Mark> }
 
-pub type Deduction { pub readonly board: Board, pub readonly hints: List<Hint> }
+pub type Deduction {
+  pub readonly given: Clues,
+  pub readonly board: Board,
+  pub readonly hints: List<Hint>,
+}
+  // Each hint follows from the clues and the hints before it.
+  claim is_trail(@given, @hints)
+  // The board shows what the hints say, and nothing else.
+  claim @board.width == @given.columns.size and @board.height == @given.rows.size
+  claim every cell: Cell {
+    if @board.has(cell) { @board.at(cell) == told(@hints, cell) }
+  }
+
+// What these hints have told a solver about a cell.
+pub spec fn told(hints: [Hint], cell: Cell) -> Mark {
+  last = hints.last() else return :unknown
+  match last.line {
+    :row(y) if y == cell.y => last.after.get(cell.x) else :unknown
+    :column(x) if x == cell.x => last.after.get(cell.y) else :unknown
+    else => told(hints[..hints.size - 1], cell)
+  }
+}
+
+// Whether a hint starts from just what the earlier ones told, and needs only its own line's clue.
+pub spec fn can_come_next(given: Clues, earlier: [Hint], hint: Hint) -> Bool {
+  is_sound = match hint.line {
+    :row(y) => 0 <= y < given.rows.size
+      and hint.before.size == given.columns.size
+      and follows(given.rows[y], hint.before, hint.after)
+    :column(x) => 0 <= x < given.columns.size
+      and hint.before.size == given.rows.size
+      and follows(given.columns[x], hint.before, hint.after)
+  }
+
+  is_sound and hint.after.size == hint.before.size and every at, mark in hint.before {
+    mark == told(earlier, hint.line.cell(at)) and (mark is :unknown or hint.after[at] == mark)
+  }
+}
+
+pub spec fn is_trail(given: Clues, hints: [Hint]) -> Bool {
+  last = hints.last() else return true
+  earlier = hints[..hints.size - 1]
+  is_trail(given, earlier) and can_come_next(given, earlier, last)
+}
+
+// No hint misleads: whatever it tells is true of every picture that has these clues.
+pub proof fn hints_are_true(given: Clues, hints: [Hint], solution: Picture) {
+  require is_trail(given, hints), clues.describe(given, solution)
+  claim every cell: Cell {
+    if solution.has(cell) { told(hints, cell).allows(solution.at(cell)) }
+  }
+
+  if hints.last() is some(last) {
+    hints_are_true(given, hints[..hints.size - 1], solution)
+    cells = match last.line {
+      :row(y) => solution.rows[y]
+      :column(x) => solution.rows.map(row => row[x])
+    }
+
+    prove line_solver.agrees(cells, last.before)
+    prove line_solver.agrees(cells, last.after)
+  }
+}
 
 // Looks at each line in turn until none has anything more to give.
 pub fn solve(given: Clues) -> Deduction {
+  claim result.given == given
+
   var deduction = Deduction.new(given)
   lines = all_lines(given)
 
@@ -22,7 +87,7 @@ pub fn solve(given: Clues) -> Deduction {
     round += 1
     for index, line in lines {
       if not replace(edit is_due[index], false) { continue }
-      for at in deduction.look_at(given, line, round) {
+      for at in deduction.look_at(line, round) {
         is_due[if line is :row(_) { given.height() + at } else { at }] = true
       }
     }
@@ -38,16 +103,22 @@ fn all_lines(given: Clues) -> List<Line> {
 }
 
 fn Deduction.new(given: Clues) -> Deduction {
-  Deduction { board: grid.filled_by(given.width(), given.height(), _ => Mark.unknown), hints: [] }
+  Deduction {
+    given,
+    board: grid.filled_by(given.width(), given.height(), _ => Mark.unknown),
+    hints: [],
+  }
 }
 
 // Settles what it can of one line, and returns the positions of those cells.
-fn Deduction.look_at(edit self, given: Clues, line: Line, round: Int) -> List<Size> {
+fn Deduction.look_at(edit self, line: Line, round: Int) -> List<Size> {
+  claim @given == old @given
+
   before = @board.line(line)
-  hint = Hint { line, round, before, after: line_solver.deduce(given.of(line), before) }
+  hint = Hint { line, round, before, after: line_solver.deduce(@given.of(line), before) }
   settled = hint.settled()
   if settled.is_empty() { return settled }
-  for at in settled { @board.set(line.cell(at), hint.after[at]) }
+  @board.set_line(line, hint.after)
   @hints.push(hint)
   settled
 }

@@ -133,6 +133,8 @@ pub fn Hint.settled(self) -> List<Size> {
   positions
 }
 
+pub fn Deduction.is_complete(self) -> Bool { @board.rows.all(row => not row.has(:unknown)) }
+
 // Returns how many cells would need a guess.
 pub fn Deduction.open_count(self) -> Int {
   @board.rows.sum(row => row.count(mark => mark is :unknown))

@@ -1,0 +1,78 @@
+// Where deduction stalls, looks for a single cell that the setter could change to help it on.
+// Each try solves the whole puzzle again, so the search can be run a little at a time.
+import ./grid { Cell }
+import ./pictures { Picture }
+import ./puzzles { Puzzle }
+import ./solver { Board }
+
+// Toggling `cell` would leave `open_count` cells that need a guess.
+pub data Fix { cell: Cell, open_count: Int }
+
+pub type Search {
+  pub readonly puzzle: Frozen<Puzzle>,
+  // The best comes first. Of two that are as good, the one that was tried first does.
+  pub readonly fixes: List<Fix>,
+  pub readonly tried_count: Int,
+  // The next to try comes last.
+  pub readonly waiting: List<Cell>,
+}
+  // A suggestion does what it says, and is an improvement.
+  claim every fix in @fixes {
+    fix.open_count == open_count_after(@puzzle.picture, fix.cell)
+  }
+  claim every fix in @fixes { fix.open_count < @puzzle.deduction.open_count() }
+
+// Starts with the cells that are closest to `focus`, since that's where the setter is working.
+pub fn Search.new(take puzzle: Frozen<Puzzle>, focus: Cell) -> Search {
+  claim result.puzzle == old puzzle
+
+  var waiting = cells_near_stall(puzzle.deduction.board)
+  waiting.sort_by_int(cell => (cell.x - focus.x).abs() + (cell.y - focus.y).abs())
+  waiting.reverse()
+  Search { puzzle, fixes: [], tried_count: 0, waiting }
+}
+
+fn cells_near_stall(board: Board) -> List<Cell> {
+  var cells = List<Cell>()
+  for y in 0..board.height {
+    for x in 0..board.width {
+      if touches_open_cell(board, Cell { x, y }) { cells.push(Cell { x, y }) }
+    }
+  }
+
+  cells
+}
+
+fn touches_open_cell(board: Board, cell: Cell) -> Bool {
+  for y in cell.y - 1..=cell.y + 1 {
+    for x in cell.x - 1..=cell.x + 1 {
+      if board.has(Cell { x, y }) and board.at(Cell { x, y }) is :unknown { return true }
+    }
+  }
+
+  false
+}
+
+pub fn Search.is_done(self) -> Bool { @waiting.is_empty() }
+
+// Tries this many more cells, or as many as are left.
+pub fn Search.advance(edit self, tries: Int) {
+  claim @puzzle == old @puzzle
+
+  open_now = @puzzle.deduction.open_count()
+  for _ in 0..tries {
+    cell = @waiting.pop() else return
+    @tried_count += 1
+    open_count = open_count_after(@puzzle.picture, cell)
+    if open_count < open_now {
+      @fixes.insert(@fixes.partition_point(fix => fix.open_count <= open_count), Fix {
+        cell,
+        open_count,
+      })
+    }
+  }
+}
+
+fn open_count_after(picture: Picture, cell: Cell) -> Int {
+  Puzzle(pictures.toggled(picture, cell)).deduction.open_count()
+}

@@ -1,0 +1,43 @@
+import ./model
+import ./samples { Sample, drawn }
+
+const corner = Cell { x: 0, y: 0 }
+
+fn search_of(picture: Picture, focus: Cell = corner) -> Search {
+  Search(Frozen.of(Puzzle(picture)), focus)
+}
+
+test "a ready puzzle needs no search" { expect search_of(drawn("## #.")).is_done() }
+
+test "any change mends a diagonal, and the closest comes first" {
+  var search = search_of(drawn("#. .#"), Cell { x: 1, y: 1 })
+  search.advance(3)
+  expect not search.is_done()
+  search.advance(3)
+  expect search.is_done() and search.tried_count == 4 and search.fixes.size == 4
+  expect search.fixes[0] == Fix { cell: Cell { x: 1, y: 1 }, open_count: 0 }
+}
+
+test "only open cells and their neighbors are tried" {
+  search = search_of(drawn("#.... .#... ..... ....."))
+  expect search.waiting.size == 9 and search.waiting.all(cell => cell.x <= 2 and cell.y <= 2)
+}
+
+fn model_open_count(rows: [List<Bool>]) -> Int {
+  model.solve_by_trying(rows).sum(row => row.count(mark => mark is :unknown))
+}
+
+test "it suggests each nearby change that helps the slow model, best first" (seed: u64) {
+  picture = Sample { width: 5, height: 4, seed }.picture()
+  var search = search_of(picture), expected = List<Fix>()
+  open_now = model_open_count(picture.rows)
+  for cell in reverse search.waiting {
+    var rows = copy picture.rows
+    rows[cell.y][cell.x] = not rows[cell.y][cell.x]
+    open_count = model_open_count(rows)
+    if open_count < open_now { expected.push(Fix { cell, open_count }) }
+  }
+
+  while not search.is_done() { search.advance(3) }
+  expect search.fixes == expected.sorted_by(fix => fix.open_count)
+}

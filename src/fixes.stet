@@ -16,6 +16,8 @@ pub type Search {
   // The next to try comes last.
   pub readonly waiting: List<Cell>,
 }
+  claim every cell in @waiting { @puzzle.picture.has(cell) }
+  claim every fix in @fixes { @puzzle.picture.has(fix.cell) }
   // A suggestion does what it says, and is an improvement.
   claim every fix in @fixes {
     fix.open_count == open_count_after(@puzzle.picture, fix.cell)

@@ -9,6 +9,11 @@ pub fn blank(width: Side, height: Side) -> Picture { grid.filled_by(width, heigh
 pub fn is_blank(picture: Picture) -> Bool { picture.rows.all(row => not row.has(true)) }
 
 pub fn toggled(picture: Picture, cell: Cell) -> Picture {
+  claim result.width == picture.width and result.height == picture.height
+  claim every other: Cell {
+    if picture.has(other) { (result.at(other) != picture.at(other)) == (other == cell) }
+  }
+
   var changed = picture
   changed.set(cell, not picture.at(cell))
   changed

@@ -1,0 +1,120 @@
+// The puzzle that's being drawn, and what the setter can do to it. This knows nothing of the
+// screen.
+import ./fixes { Search }
+import ./grid { Cell, Side }
+import ./pictures { Picture }
+import ./puzzles { Puzzle }
+
+// A search solves about this many cells at a time, which takes some 10 ms, so keys stay prompt.
+const cells_per_turn = 10_000
+
+pub table Direction | dx: Int | dy: Int {
+  left              | -1      | 0
+  right             | 1       | 0
+  up                | 0       | -1
+  down              | 0       | 1
+}
+
+// A picture to go back or forward to, and where the cursor was.
+pub data Version { picture: Frozen<Picture>, cursor: Cell }
+
+pub type Workshop {
+  pub readonly puzzle: Frozen<Puzzle>,
+  pub readonly search: Search,
+  pub readonly cursor: Cell,
+  past: List<Version> = [],
+  undone: List<Version> = [],
+}
+  claim @puzzle.picture.has(@cursor)
+  claim every version in @past { version.picture.has(version.cursor) }
+  claim every version in @undone { version.picture.has(version.cursor) }
+  // Suggestions are never left over from an earlier drawing.
+  claim @search.puzzle == @puzzle
+  // Whatever replaces the drawing keeps the old one, a single undo or redo away.
+  claim every method {
+    was = old @puzzle.picture
+    @puzzle.picture == was or ends_with(@past, was) or ends_with(@undone, was)
+  }
+
+spec fn ends_with(versions: [Version], picture: Picture) -> Bool {
+  versions.last() is some(last) and last.picture.value == picture
+}
+
+pub fn Workshop.new(take picture: Picture) -> Workshop {
+  puzzle = Frozen.of(Puzzle(picture))
+  cursor = Cell { x: 0, y: 0 }
+  Workshop { puzzle, search: Search(puzzle, cursor), cursor }
+}
+
+// The cursor stops at the edges.
+pub fn Workshop.move(edit self, direction: Direction) {
+  next = Cell { x: @cursor.x + direction.dx, y: @cursor.y + direction.dy }
+  if @puzzle.picture.has(next) { @cursor = next }
+}
+
+pub fn Workshop.toggle(edit self) { @change_to(pictures.toggled(@puzzle.picture, @cursor)) }
+
+// Moves, and makes the cell there match the one that the cursor left.
+pub fn Workshop.drag(edit self, direction: Direction) {
+  ink = @puzzle.picture.at(@cursor)
+  @move(direction)
+  if @puzzle.picture.at(@cursor) != ink { @toggle() }
+}
+
+// Moves the right or the bottom edge by one cell, unless that would leave no cells.
+pub fn Workshop.move_edge(edit self, direction: Direction) {
+  width = Side.of(@puzzle.picture.width + direction.dx) else return
+  height = Side.of(@puzzle.picture.height + direction.dy) else return
+  @change_to(pictures.resized(@puzzle.picture, width, height))
+}
+
+// Returns false if there's nothing to undo.
+pub fn Workshop.undo(edit self) -> Bool {
+  claim result == (old @past.size > 0)
+  claim if result { ends_with(old @past, @puzzle.picture) }
+
+  version = @past.pop() else return false
+  @undone.push(@current_version())
+  @puzzle = Frozen.of(Puzzle(version.picture.value))
+  @cursor = version.cursor
+  @search = Search(@puzzle, @cursor)
+  true
+}
+
+// Returns false if there's nothing to redo.
+pub fn Workshop.redo(edit self) -> Bool {
+  claim result == (old @undone.size > 0)
+  claim if result { ends_with(old @undone, @puzzle.picture) }
+
+  version = @undone.pop() else return false
+  @past.push(@current_version())
+  @puzzle = Frozen.of(Puzzle(version.picture.value))
+  @cursor = version.cursor
+  @search = Search(@puzzle, @cursor)
+  true
+}
+
+// Gives the search one short turn.
+pub fn Workshop.think(edit self) {
+  @search.advance(cells_per_turn.ceil_div(@puzzle.picture.width * @puzzle.picture.height))
+}
+
+// Moves to the best suggestion, or from one suggestion to the next. Returns false if there's none.
+pub fn Workshop.visit_next_fix(edit self) -> Bool {
+  if @search.fixes.is_empty() { return false }
+  next = if @search.fixes.find_where(fix => fix.cell == @cursor) is some(at) { at + 1 } else { 0 }
+  @cursor = @search.fixes[next % @search.fixes.size].cell
+  true
+}
+
+fn Workshop.current_version(self) -> Version {
+  Version { picture: Frozen.of(@puzzle.picture), cursor: @cursor }
+}
+
+fn Workshop.change_to(edit self, take picture: Picture) {
+  @past.push(@current_version())
+  @undone.clear()
+  @cursor = Cell { x: min(@cursor.x, picture.width - 1), y: min(@cursor.y, picture.height - 1) }
+  @puzzle = Frozen.of(Puzzle(picture))
+  @search = Search(@puzzle, @cursor)
+}

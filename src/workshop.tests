@@ -1,0 +1,77 @@
+import ./samples { Sample, drawn }
+
+test "a stroke updates the clues and the verdict at once" {
+  var shop = Workshop(drawn("#. .#"))
+  expect shop.puzzle.verdict() is :stalled
+  shop.move(:right)
+  shop.toggle()
+  expect shop.puzzle.given().rows == [[2], [1]] and shop.puzzle.verdict() is :ready
+}
+
+test "dragging draws from a filled cell, and erases from an empty one" {
+  var shop = Workshop(drawn("#.. .##"))
+  for direction in [Direction.right, :right, :right] { shop.drag(direction) }
+  expect shop.puzzle.picture == drawn("### .##")
+  for direction in [Direction.down, :left, :left] { shop.move(direction) }
+  shop.drag(:right)
+  expect shop.puzzle.picture == drawn("### ..#")
+}
+
+test "cropping brings the cursor in, stops at one cell, and can be undone" {
+  var shop = Workshop(drawn(".#"))
+  shop.move(:right)
+  for direction in [Direction.left, :left, :up] { shop.move_edge(direction) }
+  expect shop.puzzle.picture == drawn(".") and shop.cursor == Cell { x: 0, y: 0 }
+  expect shop.undo() and shop.puzzle.picture == drawn(".#") and not shop.undo()
+}
+
+test "a new stroke leaves nothing to redo" {
+  var shop = Workshop(drawn(".."))
+  shop.toggle()
+  expect shop.undo()
+  shop.move_edge(:down)
+  expect not shop.redo()
+}
+
+test "the suggestions are visited in turn, and a stroke drops them" {
+  var shop = Workshop(drawn("#. .#"))
+  expect not shop.visit_next_fix()
+  shop.think()
+  var visited = Set<Cell>()
+  for _ in 0..4 {
+    expect shop.visit_next_fix()
+    visited.add(shop.cursor)
+  }
+
+  shop.toggle()
+  expect visited.size == 4 and shop.puzzle.verdict() is :ready and shop.search.fixes.is_empty()
+}
+
+type Action = move(Direction) | drag(Direction) | move_edge(Direction) | toggle | think | visit
+
+test "undo goes back through every drawing, and redo returns" (
+  sample: Sample,
+  actions: List<Action>,
+) {
+  var shop = Workshop(sample.picture()), seen: List<Picture> = [sample.picture()]
+  for action in actions {
+    match action {
+      :move(direction) => shop.move(direction)
+      :drag(direction) => shop.drag(direction)
+      :move_edge(direction) => shop.move_edge(direction)
+      :toggle => shop.toggle()
+      :think => shop.think()
+      :visit => _ = shop.visit_next_fix()
+    }
+
+    if seen.last() != shop.puzzle.picture { seen.push(shop.puzzle.picture) }
+  }
+
+  for picture in reverse seen[..seen.size - 1] {
+    expect shop.undo() and shop.puzzle.picture == picture
+  }
+
+  expect not shop.undo()
+  for picture in seen[1..] { expect shop.redo() and shop.puzzle.picture == picture }
+  expect not shop.redo()
+}

@@ -1,0 +1,26 @@
+// The glyphs and colors that say how a solver would fare with each cell.
+import extra/tui { Color, Style }
+import ./canvas { Look }
+
+// The bands are fixed, so that a color means the same from one stroke or puzzle to the next.
+pub table Band | first_round: Int | title: Str | color: Color {
+  first        | 1                | "1"        | :numbered(33)
+  second       | 2                | "2"        | :numbered(44)
+  middle       | 3                | "3-4"      | :numbered(41)
+  late         | 5                | "5-7"      | :numbered(184)
+  very_late    | 8                | "8+"       | :numbered(208)
+}
+
+pub const guess_style = Style { color: :red, bold: true }
+
+// `round` is when deduction finds the cell, or none if it never does.
+pub fn of_cell(is_filled: Bool, round: Int?) -> Look {
+  found_in = round
+    else return Look { glyph: if is_filled { "▒▒" } else { " ?" }, style: guess_style }
+  band = Band.all.last_where(band => band.first_round <= found_in) else panic("rounds start at 1")
+  Look { glyph: if is_filled { "██" } else { " ·" }, style: Style { color: band.color } }
+}
+
+pub fn of_cursor(is_filled: Bool) -> Look {
+  Look { glyph: "[]", style: Style { bold: true, reverse: is_filled } }
+}

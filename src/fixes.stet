@@ -5,6 +5,9 @@ import ./pictures { Picture }
 import ./puzzles { Puzzle }
 import ./solver { Board }
 
+// More than this would clutter the picture.
+const max_fixes = 5
+
 // Toggling `cell` would leave `open_count` cells that need a guess.
 pub data Fix { cell: Cell, open_count: Int }
 
@@ -35,6 +38,8 @@ pub fn Search.new(take puzzle: Frozen<Puzzle>, focus: Cell) -> Search {
 }
 
 fn cells_near_stall(board: Board) -> List<Cell> {
+  claim every cell in result { board.has(cell) }
+
   var cells = List<Cell>()
   for y in 0..board.height {
     for x in 0..board.width {
@@ -67,10 +72,9 @@ pub fn Search.advance(edit self, tries: Int) {
     @tried_count += 1
     open_count = open_count_after(@puzzle.picture, cell)
     if open_count < open_now {
-      @fixes.insert(@fixes.partition_point(fix => fix.open_count <= open_count), Fix {
-        cell,
-        open_count,
-      })
+      rank = @fixes.partition_point(fix => fix.open_count <= open_count)
+      @fixes.insert(rank, Fix { cell, open_count })
+      @fixes.truncate(max_fixes)
     }
   }
 }

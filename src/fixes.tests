@@ -27,7 +27,7 @@ fn model_open_count(rows: [List<Bool>]) -> Int {
   model.solve_by_trying(rows).sum(row => row.count(mark => mark is :unknown))
 }
 
-test "it suggests each nearby change that helps the slow model, best first" (seed: u64) {
+test "it suggests the five nearby changes that most help the slow model" (seed: u64) {
   picture = Sample { width: 5, height: 4, seed }.picture()
   var search = search_of(picture), expected = List<Fix>()
   open_now = model_open_count(picture.rows)
@@ -39,5 +39,5 @@ test "it suggests each nearby change that helps the slow model, best first" (see
   }
 
   while not search.is_done() { search.advance(3) }
-  expect search.fixes == expected.sorted_by(fix => fix.open_count)
+  expect search.fixes == expected.sorted_by(fix => fix.open_count).first_items(5)
 }

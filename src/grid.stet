@@ -15,6 +15,13 @@ pub fn Line.cell(self, at: Int) -> Cell {
   }
 }
 
+pub fn Line.title(self) -> Text {
+  match self {
+    :row(y) => "Row {y + 1}"
+    :column(x) => "Column {x + 1}"
+  }
+}
+
 pub type Grid<T> {
   pub readonly width: Side,
   pub readonly height: Side,

@@ -24,3 +24,9 @@ pub fn of_cell(is_filled: Bool, round: Int?) -> Look {
 pub fn of_cursor(is_filled: Bool) -> Look {
   Look { glyph: "[]", style: Style { bold: true, reverse: is_filled } }
 }
+
+// A suggestion to clear a filled cell or fill an empty one. The best is ranked 1.
+pub fn of_fix(is_filled: Bool, rank: Int) -> Look {
+  sign = if is_filled { "-" } else { "+" }
+  Look { glyph: "{sign}{rank}", style: Style { color: :magenta, bold: true, reverse: is_filled } }
+}

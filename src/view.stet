@@ -2,8 +2,13 @@
 import extra/term_ui as ui
 import extra/tui { Frame, Key }
 import ./canvas
+import ./grid { Line }
 import ./looks
+import ./sidebar
 import ./workshop { Direction, Workshop }
+
+const sidebar_width = 27
+const search_pause = 5ms
 
 pub data App { shop: Workshop, notice: Text = "" }
 
@@ -15,7 +20,20 @@ pub fn show(edit app: App) {
     false
   })
 
-  ui.canvas((edit frame) => draw_picture(edit frame, app.shop))
+  picture = app.shop.puzzle.picture
+  title = "{picture.width} × {picture.height}"
+  ui.row(gap: 1, () => {
+    ui.canvas((edit frame) => draw_picture(edit frame, app.shop))
+    ui.panel(
+      title,
+      width: :fixed(sidebar_width),
+      gap: 1,
+      padding: (1, 0),
+      () => sidebar.show(app.shop),
+    )
+  })
+
+  if not app.shop.search.is_done() and ui.every("search", search_pause) { app.shop.think() }
   drawing_keys(edit app)
   if ui.is_pressed(:char('q'), help: "quit") { ui.quit() }
   if app.notice.is_empty() { ui.key_help() } else { ui.text(app.notice) }
@@ -24,20 +42,15 @@ pub fn show(edit app: App) {
 fn draw_picture(edit frame: Frame, shop: Workshop) {
   rounds = shop.puzzle.deduction.rounds_found()
   cursor = shop.cursor
-  canvas.draw(
-    edit frame,
-    shop.puzzle.given(),
-    cursor,
-    [:row(cursor.y), :column(cursor.x)],
-    cell => {
-      is_filled = shop.puzzle.picture.at(cell)
-      if cell == cursor {
-        looks.of_cursor(is_filled)
-      } else {
-        looks.of_cell(is_filled, rounds.at(cell))
-      }
-    },
-  )
+  marked: [Line; 2] = [:row(cursor.y), :column(cursor.x)]
+  canvas.draw(edit frame, shop.puzzle.given(), cursor, marked, cell => {
+    is_filled = shop.puzzle.picture.at(cell)
+    if cell == cursor { return looks.of_cursor(is_filled) }
+    match shop.search.fixes.find_where(fix => fix.cell == cell) {
+      some(index) => looks.of_fix(is_filled, index + 1)
+      none => looks.of_cell(is_filled, rounds.at(cell))
+    }
+  })
 }
 
 table DirectionKeys | direction: Direction | arrow: Key | move: Char | drag: Char | edge: Char {
@@ -59,6 +72,10 @@ fn drawing_keys(edit app: App) {
     }
 
     if ui.is_pressed(:char(keys.edge)) { app.shop.move_edge(keys.direction) }
+  }
+
+  if ui.is_pressed(:char('n'), help: "next fix") and not app.shop.visit_next_fix() {
+    app.notice = "There's no change to suggest."
   }
 
   if ui.is_pressed(:char('u'), help: "undo") and not app.shop.undo() {

@@ -37,3 +37,29 @@ test "brackets resize, and u and r undo and redo" {
   expect screen_after(edit app, "rrr").contains("Nothing to redo.")
   expect not screen_after(edit app, "l").contains("Nothing to redo.")
 }
+
+test "the verdict follows each stroke" {
+  var app = app_with(".. ..")
+  expect screen_after(edit app, "").contains("BLANK")
+  expect screen_after(edit app, " ").contains("READY")
+  screen = screen_after(edit app, "jl ")
+  expect screen.contains("NEEDS A GUESS") and screen.contains("4 cells left open")
+  expect not screen.contains("READY")
+}
+
+fn screen_after_search(edit app: App) -> Text {
+  var session = ui.Session.new((80, 24))
+  loop {
+    frame = session.render((edit provider) => with ui.View = edit provider { show(edit app) })
+    session.advance(session.next_timeout() else return frame.text())
+  }
+}
+
+test "suggestions appear by themselves, and n goes to the best" {
+  var app = app_with("... .#. ..#")
+  expect screen_after(edit app, "").contains("Trying 0 of 9…")
+  screen = screen_after_search(edit app)
+  expect screen.contains("+1 fill 1,3: ready") and screen.contains("1 [] ·+1 0")
+  expect screen_after(edit app, "n ").contains("READY")
+  expect screen_after(edit app, "n").contains("There's no change to suggest.")
+}

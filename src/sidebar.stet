@@ -1,0 +1,88 @@
+// The words beside the grid: the verdict, what the colors mean, and the suggested changes.
+import extra/term_ui as ui
+import extra/tui { Run, Style }
+import ./clues
+import ./fixes { Search }
+import ./grid { Line }
+import ./looks { Band }
+import ./puzzles { Puzzle }
+import ./workshop { Workshop }
+
+const muted = Style { dim: true }
+
+pub fn show(shop: Workshop) {
+  verdict(shop.puzzle)
+  legend()
+
+  // The grid may have had to cut these short.
+  ui.column(() => {
+    full_clue(shop.puzzle, :row(shop.cursor.y))
+    full_clue(shop.puzzle, :column(shop.cursor.x))
+  })
+
+  if shop.puzzle.verdict() is :stalled { suggestions(shop.search) }
+}
+
+fn verdict(puzzle: Puzzle) {
+  deduction = puzzle.deduction
+  ui.column(height: :fixed(2), () => match puzzle.verdict() {
+    :blank => {
+      ui.label(" BLANK ", style: Style { reverse: true })
+      ui.label("Space fills a cell.")
+    }
+    :stalled => {
+      ui.label(" NEEDS A GUESS ", style: Style { ..looks.guess_style, reverse: true })
+      ui.label("{deduction.open_count().with_noun("cell", "cells")} left open")
+    }
+    :ready => {
+      ui.label(" READY ", style: Style { color: :green, bold: true, reverse: true })
+      rounds = deduction.round_count().with_noun("round", "rounds")
+      ui.label("{deduction.hints.size.with_noun("hint", "hints")}, {rounds}")
+    }
+  })
+}
+
+fn legend() {
+  ui.column(() => {
+    ui.label("Found in round", style: muted)
+    ui.styled_text(Band.all.map(band => Run {
+      text: "█{band.title} ",
+      style: Style { color: band.color },
+    }))
+
+    ui.styled_text([
+      Run { text: "▒ ?", style: looks.guess_style },
+      Run { text: " never found", style: muted },
+    ])
+  })
+}
+
+fn full_clue(puzzle: Puzzle, line: Line) {
+  ui.text("{line.title()}: {clues.numbers(puzzle.given().of(line)).join(" ")}")
+}
+
+fn suggestions(search: Search) {
+  ui.column(() => {
+    if not search.is_done() {
+      ui.label(
+        "Trying {search.tried_count} of {search.tried_count + search.waiting.size}…",
+        style: muted,
+      )
+    } else if search.fixes.is_empty() {
+      ui.text("No single change nearby helps.")
+    } else {
+      ui.label("Try at row,column", style: muted)
+    }
+
+    for index, fix in search.fixes {
+      is_filled = search.puzzle.picture.at(fix.cell)
+      look = looks.of_fix(is_filled, index + 1)
+      action = if is_filled { "clear" } else { "fill" }
+      outcome = if fix.open_count == 0 { "ready" } else { "{fix.open_count} open" }
+      ui.styled_text([
+        Run { text: look.glyph, style: look.style },
+        Run { text: " {action} {fix.cell.y + 1},{fix.cell.x + 1}: {outcome}" },
+      ])
+    }
+  })
+}

@@ -1,4 +1,4 @@
-// nonogram
+// nonogram FOLDER
 //
 // A workshop for drawing nonograms that can be solved without guessing.
 import cli
@@ -8,16 +8,18 @@ import terminal
 import extra/term_ui as ui
 import ./grid { Side }
 import ./pictures
+import ./storage
 import ./view { App }
 import ./workshop { Workshop }
 
 // Draws a nonogram, and shows which cells a solver could deduce.
 data Options {
+  folder: cli.File,   // where the puzzle's files are kept
   width: Side = 15,   // columns in a new drawing
   height: Side = 15,  // rows in a new drawing
 }
 
-Options is cli.Cli
+Options is cli.Cli { folder as "FOLDER" }
 
 // How long the program has to finish after a signal such as SIGTERM.
 const time_to_stop = 5s
@@ -37,12 +39,21 @@ fn run_on_screen(edit app: App) -> ui.Ending {
 
 fn main() -> u8 {
   options = cli.read<Options>("nonogram") catch e { return cli.report(e) }
-  var app = App { shop: Workshop(pictures.blank(options.width, options.height)) }
+  fresh = pictures.blank(options.width, options.height)
+  (folder, picture) = storage.open(options.folder.path(), fresh) catch e {
+    return io.report(1, "nonogram: {e}")
+  }
+
+  var app = App { shop: Workshop(picture), folder }
   ending = run_on_screen(edit app) catch e {
     return io.report(1, "nonogram: can't use the terminal: {e}")
   }
 
-  // Save the user's work however it ended, but act on what they chose only after a quit.
+  app.folder.save(app.shop.puzzle.picture) catch e {
+    Console.print(pictures.to_text(app.shop.puzzle.picture).trim_end())
+    return io.report(1, "nonogram: can't save the drawing, so it's printed above: {e}")
+  }
+
   match ending {
     :quit => 0
     :interrupted => 130  // as a shell reports Ctrl-C

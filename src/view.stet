@@ -5,12 +5,14 @@ import ./canvas
 import ./grid { Line }
 import ./looks
 import ./sidebar
+import ./storage { Folder }
 import ./workshop { Direction, Workshop }
 
 const sidebar_width = 27
 const search_pause = 5ms
+const save_interval = 250ms
 
-pub data App { shop: Workshop, notice: Text = "" }
+pub data App { shop: Workshop, folder: Folder, notice: Text = "", save_warning: Text = "" }
 
 // This runs again after every key or timer, so the state only changes inside a handler.
 pub fn show(edit app: App) {
@@ -34,9 +36,21 @@ pub fn show(edit app: App) {
   })
 
   if not app.shop.search.is_done() and ui.every("search", search_pause) { app.shop.think() }
+  autosave(edit app)
   drawing_keys(edit app)
   if ui.is_pressed(:char('q'), help: "quit") { ui.quit() }
   if app.notice.is_empty() { ui.key_help() } else { ui.text(app.notice) }
+}
+
+// After a failure, drawing goes on under a warning, and the save is tried again.
+fn autosave(edit app: App) {
+  if not app.folder.needs_save(app.shop.puzzle.picture) { return }
+  if ui.every("save", save_interval) {
+    app.save_warning.clear()
+    app.folder.save(app.shop.puzzle.picture) catch e { app.save_warning = "Not saved: {e}" }
+  }
+
+  if not app.save_warning.is_empty() { ui.text(app.save_warning, style: ui.theme().error) }
 }
 
 fn draw_picture(edit frame: Frame, shop: Workshop) {

@@ -1,7 +1,13 @@
 // A Session runs the view with no terminal.
+import system { FakeDisk }
 import ./samples { drawn }
 
-fn app_with(rows: Str) -> App { App { shop: Workshop(drawn(rows)) } }
+with Fs, Disk, FileInfo, FileControl = FakeDisk.new()
+
+fn app_with(rows: Str) -> App {
+  (folder, picture) = storage.open("cat", drawn(rows))
+  App { shop: Workshop(picture), folder }
+}
 
 fn frame_after(edit app: App, keys: Str) -> Frame {
   var session = ui.Session.new((80, 24))

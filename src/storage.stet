@@ -1,0 +1,56 @@
+// The folder that holds one puzzle's files.
+import file_changes
+import io
+import ./pictures { Picture }
+
+pub const drawing_name = "drawing.txt"
+
+pub type Folder {
+  path: Path,
+  // The picture that needs no saving, or none if a failed save has left the file in doubt.
+  saved: Picture?,
+  // What this session has read from the file or may have written there. Anything else in it is
+  // somebody else's work.
+  own_contents: List<List<u8>>,
+}
+
+pub type StorageError = unreadable(pictures.ParseError) | changed_elsewhere
+
+pub StorageError is Shown {
+  fn text(self) -> LogLine {
+    match self {
+      :unreadable(reason) => "{drawing_name} isn't a drawing: {reason}"
+      :changed_elsewhere => "another program has changed {drawing_name}"
+    }
+  }
+}
+
+// Returns the folder and its drawing, or `fresh` if it has none yet. This writes nothing.
+pub fn open(path: Path, take fresh: Picture) -> (Folder, Picture) {
+  contents = io.read("{path}/{drawing_name}") catch io.Error { reason: :missing, .. } {
+    return (Folder { path, saved: fresh, own_contents: [] }, fresh)
+  }
+
+  picture = pictures.parse(contents.utf8_lossy()) catch e { fail StorageError.unreadable(e) }
+  (Folder { path, saved: picture, own_contents: [contents] }, picture)
+}
+
+pub fn Folder.needs_save(self, picture: Picture) -> Bool { @saved != picture }
+
+pub fn Folder.save(edit self, picture: Picture) {
+  if not @needs_save(picture) { return }
+  io.make_folders(@path)
+  file: Path = "{@path}/{drawing_name}"
+  seen = file_changes.snapshot(file)
+  if seen.bytes is some(found) and not @own_contents.has(found) {
+    fail StorageError.changed_elsewhere
+  }
+
+  // A save can fail after it has replaced the file, so until it succeeds, either may be there.
+  contents = pictures.to_text(picture).into_bytes()
+  @saved = none
+  @own_contents.push_unique(contents)
+  seen.replace_if_unchanged(file, contents)
+  @saved = picture
+  @own_contents = [contents]
+}

@@ -1,0 +1,43 @@
+import system { FakeDisk }
+import tasks
+import ./samples { drawn }
+
+with Fs, Disk, FileInfo, FileControl = FakeDisk.new()
+
+fn opened() -> Folder { open("cat", drawn("..")).0 }
+fn on_disk() -> Picture { open("cat", drawn("..")).1 }
+
+test "a drawing that's saved is there the next time" {
+  var folder = opened()
+  folder.save(drawn("#. ##"))
+  expect on_disk() == drawn("#. ##") and not folder.needs_save(drawn("#. ##"))
+}
+
+test "nothing is written until something is drawn" {
+  var folder = opened()
+  folder.save(drawn(".."))
+  expect not io.exists("cat")
+}
+
+test "of two sessions that save at once, one wins and the other is told" {
+  var first = opened(), second = opened()
+  winners = tasks.map([(first, drawn("#.")), (second, drawn(".#"))], ((session, picture)) => {
+    var folder = copy session
+    folder.save(picture) catch _ { return List<Picture>() }
+    [picture]
+  })
+
+  expect winners[0] + winners[1] == [on_disk()]
+}
+
+test "after any disk faults, saving again works" {
+  var folder = opened()
+  simulate(
+    () => for rows in ["#.", "##", ".#"] {
+      folder.save(drawn(rows)) catch _ {}
+    }
+  )
+  last = drawn(each("#.", "##", ".#", ".."))
+  folder.save(last)
+  expect on_disk() == last
+}

@@ -2,8 +2,11 @@
 import file_changes
 import io
 import ./pictures { Picture }
+import ./puzzles { Puzzle }
+import ./sheet
 
-pub const drawing_name = "drawing.txt"
+const drawing_name = "drawing.txt"
+pub const export_name = "puzzle.txt"
 
 pub type Folder {
   path: Path,
@@ -53,4 +56,10 @@ pub fn Folder.save(edit self, picture: Picture) {
   seen.replace_if_unchanged(file, contents)
   @saved = picture
   @own_contents = [contents]
+}
+
+// The clues and the hints go in one file, so that they're always for the same drawing.
+pub fn Folder.export(self, puzzle: Puzzle) {
+  io.make_folders(@path)
+  io.save("{@path}/{export_name}", sheet.to_text(puzzle))
 }

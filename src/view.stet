@@ -38,6 +38,7 @@ pub fn show(edit app: App) {
   if not app.shop.search.is_done() and ui.every("search", search_pause) { app.shop.think() }
   autosave(edit app)
   drawing_keys(edit app)
+  if ui.is_pressed(:char('e'), help: "export") { app.notice = export(app) }
   if ui.is_pressed(:char('q'), help: "quit") { ui.quit() }
   if app.notice.is_empty() { ui.key_help() } else { ui.text(app.notice) }
 }
@@ -51,6 +52,13 @@ fn autosave(edit app: App) {
   }
 
   if not app.save_warning.is_empty() { ui.text(app.save_warning, style: ui.theme().error) }
+}
+
+// Returns what to tell the setter.
+fn export(app: App) -> Text {
+  app.folder.export(app.shop.puzzle) catch e { return "Not exported: {e}" }
+  status = if app.shop.puzzle.verdict() is :ready { "READY" } else { "NOT READY" }
+  "Exported to {storage.export_name} in the puzzle's folder, marked {status}."
 }
 
 fn draw_picture(edit frame: Frame, shop: Workshop) {

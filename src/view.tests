@@ -1,4 +1,5 @@
 // A Session runs the view with no terminal.
+import io
 import system { FakeDisk }
 import ./samples { drawn }
 
@@ -68,4 +69,18 @@ test "suggestions appear by themselves, and n goes to the best" {
   expect screen.contains("+1 fill 1,3: ready") and screen.contains("1 [] ·+1 0")
   expect screen_after(edit app, "n ").contains("READY")
   expect screen_after(edit app, "n").contains("There's no change to suggest.")
+}
+
+test "e exports the drawing as it is now" {
+  var app = app_with("#. .#")
+  expect screen_after(edit app, "e").contains("marked NOT READY")
+  expect io.read_text("cat/puzzle.txt").contains("\nNOT READY")
+  expect screen_after(edit app, " e").contains("marked READY")
+  expect io.read_text("cat/puzzle.txt").contains("\nREADY")
+}
+
+test "an export that fails says so" {
+  var app = app_with("#")
+  Fs.free_bytes = 0
+  expect screen_after(edit app, "e").contains("Not exported")
 }

@@ -30,3 +30,14 @@ pub fn of_fix(is_filled: Bool, rank: Int) -> Look {
   sign = if is_filled { "-" } else { "+" }
   Look { glyph: "{sign}{rank}", style: Style { color: :magenta, bold: true, reverse: is_filled } }
 }
+
+// A cell that the current hint settles.
+pub fn of_just_found(is_filled: Bool) -> Look {
+  Look {
+    glyph: if is_filled { "##" } else { "><" },
+    style: Style { bold: true, reverse: is_filled },
+  }
+}
+
+// A cell that the hints haven't reached yet.
+pub fn of_hidden() -> Look { Look { glyph: "░░", style: Style { dim: true } } }

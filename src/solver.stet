@@ -142,10 +142,10 @@ pub fn Deduction.open_count(self) -> Int {
 
 pub fn Deduction.round_count(self) -> Int { @hints.last()?.round else 0 }
 
-// Returns the round in which each cell is settled, or none for one that stays open.
-pub fn Deduction.rounds_found(self) -> Grid<Int?> {
+// Returns the round in which each cell is settled, or none if this many hints leave it open.
+pub fn Deduction.rounds_found(self, hint_count: Size) -> Grid<Int?> {
   var rounds = grid.filled_by<Int?>(@board.width, @board.height, _ => none)
-  for hint in @hints {
+  for hint in @hints[..hint_count] {
     for at in hint.settled() { rounds.set(hint.line.cell(at), hint.round) }
   }
 

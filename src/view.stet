@@ -6,13 +6,21 @@ import ./grid { Line }
 import ./looks
 import ./sidebar
 import ./storage { Folder }
+import ./trail_view
 import ./workshop { Direction, Workshop }
 
 const sidebar_width = 27
 const search_pause = 5ms
 const save_interval = 250ms
 
-pub data App { shop: Workshop, folder: Folder, notice: Text = "", save_warning: Text = "" }
+pub data App {
+  shop: Workshop,
+  folder: Folder,
+  // The hint that's on show, or none while the setter is drawing.
+  shown_hint: Size? = none,
+  notice: Text = "",
+  save_warning: Text = "",
+}
 
 // This runs again after every key or timer, so the state only changes inside a handler.
 pub fn show(edit app: App) {
@@ -22,25 +30,36 @@ pub fn show(edit app: App) {
     false
   })
 
-  picture = app.shop.puzzle.picture
-  title = "{picture.width} × {picture.height}"
-  ui.row(gap: 1, () => {
-    ui.canvas((edit frame) => draw_picture(edit frame, app.shop))
-    ui.panel(
-      title,
-      width: :fixed(sidebar_width),
-      gap: 1,
-      padding: (1, 0),
-      () => sidebar.show(app.shop),
-    )
-  })
-
+  ui.row(gap: 1, () => grid_and_sidebar(app))
   if not app.shop.search.is_done() and ui.every("search", search_pause) { app.shop.think() }
   autosave(edit app)
-  drawing_keys(edit app)
+  match app.shown_hint {
+    some(index) => app.shown_hint = trail_view.keys(index, app.shop.puzzle.deduction.hints.size)
+    none => drawing_keys(edit app)
+  }
+
   if ui.is_pressed(:char('e'), help: "export") { app.notice = export(app) }
   if ui.is_pressed(:char('q'), help: "quit") { ui.quit() }
   if app.notice.is_empty() { ui.key_help() } else { ui.text(app.notice) }
+}
+
+fn grid_and_sidebar(app: App) {
+  ui.canvas((edit frame) => match app.shown_hint {
+    some(index) => trail_view.draw(edit frame, app.shop.puzzle, index)
+    none => draw_picture(edit frame, app.shop)
+  })
+
+  title = "{app.shop.puzzle.picture.width} × {app.shop.puzzle.picture.height}"
+  ui.panel(
+    title,
+    width: :fixed(sidebar_width),
+    gap: 1,
+    padding: (1, 0),
+    () => match app.shown_hint {
+      some(index) => trail_view.sidebar(app.shop.puzzle, index)
+      none => sidebar.show(app.shop)
+    },
+  )
 }
 
 // After a failure, drawing goes on under a warning, and the save is tried again.
@@ -62,7 +81,7 @@ fn export(app: App) -> Text {
 }
 
 fn draw_picture(edit frame: Frame, shop: Workshop) {
-  rounds = shop.puzzle.deduction.rounds_found()
+  rounds = shop.puzzle.deduction.rounds_found(shop.puzzle.deduction.hints.size)
   cursor = shop.cursor
   marked: [Line; 2] = [:row(cursor.y), :column(cursor.x)]
   canvas.draw(edit frame, shop.puzzle.given(), cursor, marked, cell => {
@@ -105,4 +124,11 @@ fn drawing_keys(edit app: App) {
   }
 
   if ui.is_pressed(:char('r')) and not app.shop.redo() { app.notice = "Nothing to redo." }
+  if ui.is_pressed(:char('t'), help: "hints") {
+    if app.shop.puzzle.deduction.hints.is_empty() {
+      app.notice = "There are no hints, since no line settles a cell."
+    } else {
+      app.shown_hint = 0
+    }
+  }
 }

@@ -84,3 +84,23 @@ test "an export that fails says so" {
   Fs.free_bytes = 0
   expect screen_after(edit app, "e").contains("Not exported")
 }
+
+test "t steps through the hints, and shows only what they've told" {
+  var app = app_with("##.# .#.. ###.")
+  first = screen_after(edit app, "th")
+  expect first.contains("HINT 1 OF 6") and first.contains("1 ####><## 2 1")
+  expect first.contains("3 ░░░░░░░░ 3")
+
+  second = screen_after(edit app, "l")
+  expect second.contains("1 ████ ·██ 2 1") and second.contains("3 ░░####░░ 3")
+  expect screen_after(edit app, "llllll").contains("Solved.")
+
+  // Keys don't draw while the hints are on show.
+  expect screen_after(edit app, " ut").contains("READY")
+  expect app.shop.puzzle.picture == drawn("##.# .#.. ###.")
+}
+
+test "t says so if there are no hints" {
+  var app = app_with("#. .#")
+  expect screen_after(edit app, "t").contains("There are no hints")
+}

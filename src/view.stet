@@ -18,6 +18,7 @@ pub data App {
   folder: Folder,
   // The hint that's on show, or none while the setter is drawing.
   shown_hint: Size? = none,
+  is_help_open: Bool = false,
   notice: Text = "",
   save_warning: Text = "",
 }
@@ -39,8 +40,10 @@ pub fn show(edit app: App) {
   }
 
   if ui.is_pressed(:char('e'), help: "export") { app.notice = export(app) }
+  if ui.is_pressed(:char('?'), help: "keys") { app.is_help_open = true }
   if ui.is_pressed(:char('q'), help: "quit") { ui.quit() }
   if app.notice.is_empty() { ui.key_help() } else { ui.text(app.notice) }
+  if app.is_help_open { help_dialog(edit app) }
 }
 
 fn grid_and_sidebar(app: App) {
@@ -131,4 +134,28 @@ fn drawing_keys(edit app: App) {
       app.shown_hint = 0
     }
   }
+}
+
+const key_list = """
+  arrows, h j k l        move
+  Space                  fill or clear the cell
+  Shift-arrows, H J K L  move, and copy the cell along
+  [ ]  \{ }               narrower, wider, shorter, taller
+  u  r                   undo, redo
+  n                      go to the next suggested change
+  t                      step through the hints
+  e                      export the puzzle and its hints
+  q                      quit (the drawing saves itself)
+  """
+
+fn help_dialog(edit app: App) {
+  ui.dialog("help", "Keys", width: :fixed(62), gap: 1, () => {
+    ui.text(key_list)
+    ui.label("Press any key to go back.", style: ui.theme().muted)
+    ui.on_event(event => {
+      if event is not :key(_, :plain) { return false }
+      app.is_help_open = false
+      true
+    })
+  })
 }

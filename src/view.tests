@@ -1,6 +1,7 @@
 // A Session runs the view with no terminal.
 import io
 import system { FakeDisk }
+import ./puzzles { Puzzle }
 import ./samples { drawn }
 
 with Fs, Disk, FileInfo, FileControl = FakeDisk.new()
@@ -103,4 +104,29 @@ test "t steps through the hints, and shows only what they've told" {
 test "t says so if there are no hints" {
   var app = app_with("#. .#")
   expect screen_after(edit app, "t").contains("There are no hints")
+}
+
+test "? lists the keys, and the key that closes the list doesn't draw" {
+  var app = app_with("..")
+  expect screen_after(edit app, "?").contains("narrower, wider, shorter, taller")
+  expect not screen_after(edit app, " ").contains("narrower")
+  expect app.shop.puzzle.picture == drawn("..")
+}
+
+test "whatever is pressed, READY is on the screen only for a ready drawing" (choices: List<u8>) {
+  var app = app_with("#.. .#. ..#"), session = ui.Session.new((80, 24))
+  keys = "hjklHJKL    []\{}urnt?".char_list()
+  for choice in choices.first_items(40) {
+    session.send_keys("{keys[choice % keys.size]}")
+    session.advance(search_pause)
+    frame = session.render((edit provider) => with ui.View = edit provider { show(edit app) })
+    is_ready = Puzzle(app.shop.puzzle.picture).verdict() is :ready
+    expect frame.text().contains("READY") == (is_ready and app.shown_hint is none)
+  }
+}
+
+test "any size of screen can be drawn" {
+  var app = app_with("##. .## ..#"), session = ui.Session.new((each(1, 28, 33), each(1, 2, 5)))
+  session.send_keys(each("", "t", "?"))
+  expect session.render((edit provider) => with ui.View = edit provider { show(edit app) }) succeeds
 }

@@ -40,7 +40,7 @@ pub fn draw(edit frame: Frame, given: Clues, focus: Cell, marked: [Line], look: 
   for y in layout.ys.first..layout.ys.end {
     for x in layout.xs.first..layout.xs.end {
       cell = look(Cell { x, y })
-      frame.put(layout.column_of(x), layout.row_of(y), cell.glyph, cell.style)
+      frame.put(layout.column_of(x), layout.row_of(y), widened(cell.glyph, cell_width), cell.style)
     }
 
     draw_row_clue(edit frame, layout, y, given.rows[y], Style { reverse: marked.has(:row(y)) })
@@ -53,6 +53,12 @@ pub fn draw(edit frame: Frame, given: Clues, focus: Cell, marked: [Line], look: 
   }
 }
 
+// A block is stretched, so that a run stays solid. Anything else is padded.
+fn widened(glyph: Str, width: Int) -> Text {
+  chars = glyph.char_list()
+  if chars[0] == chars[1] { "{chars[0]}".repeat(width) } else { glyph.pad_start(width) }
+}
+
 // Numbers every row and every fifth column. An arrow says that there are more out of view.
 fn draw_rulers(edit frame: Frame, layout: Layout, given: Clues) {
   for y in layout.ys.first..layout.ys.end {
@@ -61,7 +67,7 @@ fn draw_rulers(edit frame: Frame, layout: Layout, given: Clues) {
 
   for x in layout.xs.first..layout.xs.end {
     if x == 0 or x % 5 == 4 {
-      frame.put(layout.column_of(x), 0, "{x + 1}".pad_start(2), muted)
+      frame.put(layout.column_of(x), 0, "{x + 1}".pad_start(layout.cell_width), muted)
     }
   }
 
@@ -91,11 +97,6 @@ fn draw_column_clue(edit frame: Frame, layout: Layout, x: Int, clue: Clue, style
     row = layout.row_of(layout.ys.end) + at
     is_cut = row == frame.rows - 1 and at < numbers.size - 1
     text = if is_cut { "…" } else { number }
-    frame.put(
-      layout.column_of(x),
-      row,
-      " ".repeat(layout.cell_width - text.char_count()) + text,
-      style,
-    )
+    frame.put(layout.column_of(x), row, text.pad_start(layout.cell_width), style)
   }
 }

@@ -37,6 +37,11 @@ test "a large picture scrolls, and a clue that's cut short says so" {
   ]
 }
 
+test "cells widen when a column's clue can have three digits" {
+  lines = painted(drawn("##. ".repeat(100)), (30, 5), Cell { x: 2, y: 0 })
+  expect lines[1] == "  1 ###### [] 2" and lines[4] == "↓   100100  0"
+}
+
 test "the focus stays in view" (sample: Sample, x: u8, y: u8) {
   picture = sample.picture()
   focus = Cell { x: x % picture.width, y: y % picture.height }

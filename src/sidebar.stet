@@ -13,14 +13,13 @@ const muted = Style { dim: true }
 pub fn show(shop: Workshop) {
   verdict(shop.puzzle)
   legend()
+  if shop.puzzle.verdict() is :stalled { suggestions(shop.search) }
 
   // The grid may have had to cut these short.
   ui.column(() => {
     full_clue(shop.puzzle, :row(shop.cursor.y))
     full_clue(shop.puzzle, :column(shop.cursor.x))
   })
-
-  if shop.puzzle.verdict() is :stalled { suggestions(shop.search) }
 }
 
 fn verdict(puzzle: Puzzle) {

@@ -42,8 +42,8 @@ pub fn keys(index: Size, count: Size) -> Size? {
     return min(index + 1, count - 1)
   }
 
-  if ui.is_pressed(:home, help: "first") { return 0 }
-  if ui.is_pressed(:end, help: "last") { return count - 1 }
+  if ui.is_pressed(:home) { return 0 }
+  if ui.is_pressed(:end) { return count - 1 }
   if ui.is_pressed(:char('t'), help: "back") or ui.is_pressed(:escape) { return none }
   index
 }

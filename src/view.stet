@@ -144,6 +144,7 @@ const key_list = """
   u  r                   undo, redo
   n                      go to the next suggested change
   t                      step through the hints
+  Home  End              go to the first or the last hint
   e                      export the puzzle and its hints
   q                      quit (the drawing saves itself)
   """

@@ -90,6 +90,7 @@ test "t steps through the hints, and shows only what they've told" {
   var app = app_with("##.# .#.. ###.")
   first = screen_after(edit app, "th")
   expect first.contains("HINT 1 OF 6") and first.contains("1 ####><## 2 1")
+  expect first.lines()[23].starts_with("left earlier")
   expect first.contains("3 ░░░░░░░░ 3")
 
   second = screen_after(edit app, "l")

@@ -1,3 +1,4 @@
+import sim
 import system { FakeDisk }
 import tasks
 import ./samples { drawn }
@@ -40,4 +41,18 @@ test "after any disk faults, saving again works" {
   last = drawn(each("#.", "##", ".#", ".."))
   folder.save(last)
   expect on_disk() == last
+}
+
+test "a crash or a power cut leaves the old drawing or the new one" {
+  var folder = opened()
+  folder.save(drawn("#."))
+  simulate(() => sim.with_crashes(() => {
+    {
+      var session = opened()
+      session.save(drawn("## ##"))
+    } catch _ {}
+  }))
+
+  Disk.restart(Sim.below(9))
+  expect [drawn("#."), drawn("## ##")].has(on_disk())
 }

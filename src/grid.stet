@@ -1,6 +1,6 @@
 // A rectangle of values, which can be read a row or a column at a time.
 
-pub type Side = Size where it >= 1
+pub type Side = Int where it >= 1
 
 // Positions count from 0 at the top left. People are shown them counting from 1.
 pub data Cell { x: Int, y: Int }

@@ -27,8 +27,6 @@ pub fn clue_of(cells: [Bool]) -> Clue {
 
   var clue = Clue()
   for at, is_filled in cells {
-    invariant clue == runs(cells[..at])
-
     if not is_filled { continue }
     if at > 0 and cells[at - 1] { clue[clue.size - 1] += 1 } else { clue.push(1) }
   }

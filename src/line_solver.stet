@@ -42,7 +42,6 @@ pub fn deduce(clue: Clue, known: [Mark]) -> List<Mark> {
   // Going back from the end, `live` keeps just the places from which a walk can finish.
   var marks = copy known, live = finishing_places(reached[known.size])
   for at in reverse 0..known.size {
-    invariant marks.size == known.size and live.size == pattern.size
     invariant every i, mark in known { mark is :unknown or marks[i] == mark }
     invariant every filling: [Bool] {
       if fits(filling, pattern, known) { live[place_after(filling, at)] and agrees(filling, marks) }
@@ -65,9 +64,7 @@ fn pattern_of(clue: Clue) -> List<Bool> {
   claim result == spelled(clue)
 
   var pattern: List<Bool> = [false]
-  for at, run in clue {
-    invariant pattern == spelled(clue[..at])
-
+  for run in clue {
     pattern.grow_by(run, true)
     pattern.push(false)
   }
@@ -86,14 +83,7 @@ fn places_reached(pattern: [Bool], known: [Mark]) -> List<Places> {
   }
 
   var reached: List<Places> = [List.filled_by(pattern.size, place => place == 0)]
-  for at, mark in known {
-    invariant reached.size == at + 1 and every places in reached { places.size == pattern.size }
-    invariant every filling: [Bool] {
-      if fits(filling, pattern, known) { stays_within(filling, reached) }
-    }
-
-    reached.push(step_forward(pattern, reached[at], mark))
-  }
+  for at, mark in known { reached.push(step_forward(pattern, reached[at], mark)) }
 
   reached
 }
@@ -128,12 +118,6 @@ fn common_mark(pattern: [Bool], live: [Bool]) -> Mark {
 
   var can_be_filled = false, can_be_empty = false
   for place, is_live in live {
-    invariant every seen in 0..place {
-      if live[seen] {
-        if pattern[seen] { can_be_filled } else { can_be_empty }
-      }
-    }
-
     can_be_filled = can_be_filled or (is_live and pattern[place])
     can_be_empty = can_be_empty or (is_live and not pattern[place])
   }

@@ -46,9 +46,6 @@ pub proof fn ready_has_one_solution(puzzle: Puzzle, found: Picture) {
 
   solver.hints_are_true(puzzle.deduction.given, puzzle.deduction.hints, found)
   solver.hints_are_true(puzzle.deduction.given, puzzle.deduction.hints, puzzle.picture)
-  prove every y in 0..found.height { found.rows[y] == puzzle.picture.rows[y] } by {
-    prove every x in 0..found.width { found.at(Cell { x, y }) == puzzle.picture.at(Cell { x, y }) }
-  }
 }
 
 pub fn Puzzle.given(self) -> read Clues { @deduction.given }

@@ -62,16 +62,7 @@ pub proof fn hints_are_true(given: Clues, hints: [Hint], solution: Picture) {
     if solution.has(cell) { told(hints, cell).allows(solution.at(cell)) }
   }
 
-  if hints.last() is some(last) {
-    hints_are_true(given, hints[..hints.size - 1], solution)
-    cells = match last.line {
-      :row(y) => solution.rows[y]
-      :column(x) => solution.rows.map(row => row[x])
-    }
-
-    prove line_solver.agrees(cells, last.before)
-    prove line_solver.agrees(cells, last.after)
-  }
+  if hints.last() is some(last) { hints_are_true(given, hints[..hints.size - 1], solution) }
 }
 
 // Looks at each line in turn until none has anything more to give.

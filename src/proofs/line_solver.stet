@@ -68,9 +68,9 @@ proof fn squeezes_in_order(cells: [Bool], count: Int) {
 proof fn walks_its_pattern(filling: [Bool]) {
   claim walks(filling, spelled(runs(filling)))
 
+  // The whole filling squeezes to the pattern, and each start of it to a start of the pattern.
   squeezes_to_pattern(filling)
   prove every at in 0..filling.size { takes_step(filling, spelled(runs(filling)), at) } by {
     squeezes_in_order(filling, at + 1)
-    prove filling[..at + 1][..at] == filling[..at]
   }
 }

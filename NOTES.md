@@ -14,3 +14,17 @@
 4. I'm never told that a cell needs a guess when some line would settle it.
 5. A suggested change does just what it says.
 6. I never lose my drawing: every stroke can be undone, and is saved or I'm told that it wasn't.
+
+## Other rules
+- `--width` and `--height` only size a new drawing, and are 15 by default. A saved one keeps its size.
+- Nothing is written until the drawing changes or is exported. A change is saved within about a
+  quarter of a second, and again on the way out, even after Ctrl-C or SIGTERM.
+- A `drawing.txt` that isn't a drawing, or that another program changes during a session, is never
+  overwritten.
+- If the drawing can't be saved, a warning stays on the screen. If it still can't at the end, it's
+  printed, and the exit code is 1.
+- An export replaces `puzzle.txt`. Later strokes don't change that file until the next export.
+- Resizing moves the right or the bottom edge, and can be undone. Undo doesn't outlast the session.
+- Changes are tried outward from where the cursor was at the last stroke, and of two that help as
+  much, the closer ranks first. The list can change until the search ends.
+- An empty line's clue is shown as 0. Rows and columns count from 1, at the top left.

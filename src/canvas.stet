@@ -12,8 +12,10 @@ const muted = Style { dim: true }
 // The part of one axis that's in view.
 data Span { first: Int, end: Int }
 
-// A quarter of the room is kept for clues. If the cells don't fit in the rest, they scroll.
+// All of the cells are shown if that leaves room for the start of each clue. Otherwise they scroll,
+// and a quarter of the room is kept for clues.
 fn span_around(focus: Int, size: Int, room: Int) -> Span {
+  if size <= room - 2 { return Span { first: 0, end: size } }
   count = min(size, max(room - room / 4, 1))
   first = (focus - count / 2).clamp(0, size - count)
   Span { first, end: first + count }

@@ -131,3 +131,9 @@ test "any size of screen can be drawn" {
   session.send_keys(each("", "t", "?"))
   expect session.render((edit provider) => with ui.View = edit provider { show(edit app) }) succeeds
 }
+
+test "a picture of 20 by 20 fits on a screen of 80 by 24" {
+  var app = app_with("{".".repeat(20)} ".repeat(20))
+  screen = screen_after(edit app, "")
+  expect screen.contains("20 {" ·".repeat(20)} 0") and not screen.contains("→")
+}

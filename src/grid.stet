@@ -48,8 +48,18 @@ pub fn Grid.line<T: Plain>(self, line: Line) -> List<T> {
   }
 }
 
-pub fn Grid.set_line<T: Plain>(edit self, line: Line, values: [T]) {
+pub fn Grid.set_line<T: Plain + Equal>(edit self, line: Line, values: [T]) {
   require values.size == if line is :row(_) { @width } else { @height }
+  claim @width == old @width and @height == old @height
+  claim every y in 0..@height {
+    every x in 0..@width {
+      @rows[y][x] == match line {
+        :row(at) if at == y => values[x]
+        :column(at) if at == x => values[y]
+        else => (old @rows)[y][x]
+      }
+    }
+  }
 
   match line {
     :row(y) => @rows[y] = values

@@ -39,10 +39,10 @@ pub spec fn can_be(clue: [Int], marks: [Mark], at: Int, is_filled: Bool) -> Bool
 
 // Whether the clue has no more to give: any open cell that could be one thing could be the other.
 pub spec fn is_exhausted(clue: [Int], marks: [Mark]) -> Bool {
+  opaque
+
   every at, mark in marks {
-    if mark is :unknown {
-      can_be(clue, marks, at, true) == can_be(clue, marks, at, false)
-    }
+    mark is not :unknown or can_be(clue, marks, at, true) == can_be(clue, marks, at, false)
   }
 }
 

@@ -1,13 +1,18 @@
 // A drawing together with all that's worked out from it. A Puzzle never changes, and each stroke
 // makes a new one, so its clues and its verdict can't fall behind its picture.
 import ./clues { Clues }
-import ./grid { Cell }
+import ./grid { Cell, Line }
+import ./line_solver { agrees, can_be }
 import ./pictures { Picture }
 import ./solver { Deduction }
+
+part proofs/puzzles
 
 pub type Puzzle { pub readonly picture: Picture, pub readonly deduction: Deduction }
   // The clues always match the drawing exactly.
   claim clues.describe(@deduction.given, @picture)
+  // Deduction has gone as far as it can.
+  claim every line: Line { @deduction.has_exhausted(line) }
 
 pub fn Puzzle.new(take picture: Picture) -> Puzzle {
   claim result.picture == old picture
@@ -46,6 +51,25 @@ pub proof fn ready_has_one_solution(puzzle: Puzzle, found: Picture) {
 
   solver.hints_are_true(puzzle.deduction.given, puzzle.deduction.hints, found)
   solver.hints_are_true(puzzle.deduction.given, puzzle.deduction.hints, puzzle.picture)
+}
+
+// A cell that's left open really needs a guess: its row lets it be filled or empty, given all that
+// the hints have told, and so does its column.
+pub proof fn open_cell_needs_a_guess(puzzle: Puzzle, cell: Cell, is_filled: Bool) {
+  spec board = puzzle.deduction.board
+  spec given = puzzle.deduction.given
+
+  require board.has(cell), board.at(cell) is :unknown
+
+  claim can_be(given.rows[cell.y], board.rows[cell.y], cell.x, is_filled)
+  claim can_be(given.columns[cell.x], board.rows.map(row => row[cell.x]), cell.y, is_filled)
+
+  // The picture gives the cell one value, and an exhausted line then allows the other.
+  board_agrees_with_picture(puzzle)
+  prove agrees(puzzle.picture.rows[cell.y], board.rows[cell.y])
+  prove agrees(puzzle.picture.rows.map(row => row[cell.x]), board.rows.map(row => row[cell.x]))
+  prove puzzle.deduction.has_exhausted(:row(cell.y))
+  prove puzzle.deduction.has_exhausted(:column(cell.x))
 }
 
 pub fn Puzzle.given(self) -> read Clues { @deduction.given }

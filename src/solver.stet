@@ -1,7 +1,7 @@
 // Solves a puzzle from its clues alone, one line at a time, and never guesses.
 import ./clues { Clues }
 import ./grid { Cell, Grid, Line }
-import ./line_solver { Mark, follows }
+import ./line_solver { Mark, follows, is_exhausted }
 import ./pictures { Picture }
 
 // What's known about each cell.
@@ -65,9 +65,20 @@ pub proof fn hints_are_true(given: Clues, hints: [Hint], solution: Picture) {
   if hints.last() is some(last) { hints_are_true(given, hints[..hints.size - 1], solution) }
 }
 
+// Whether a line's clue can settle no more of it. A line that's off the board has nothing to give.
+pub spec fn Deduction.has_exhausted(self, line: Line) -> Bool {
+  match line {
+    :row(y) => if 0 <= y < @board.height { is_exhausted(@given.rows[y], @board.rows[y]) }
+    :column(x) => if 0 <= x < @board.width {
+      is_exhausted(@given.columns[x], @board.rows.map(row => row[x]))
+    }
+  }
+}
+
 // Looks at each line in turn until none has anything more to give.
 pub fn solve(given: Clues) -> Deduction {
   claim result.given == given
+  claim every line: Line { result.has_exhausted(line) }
 
   var deduction = Deduction.new(given)
   lines = all_lines(given)
@@ -75,16 +86,32 @@ pub fn solve(given: Clues) -> Deduction {
   // A line is only worth another look once a line that crosses it has settled one of its cells.
   var is_due = List.filled(lines.size, true), round = 0
   while is_due.has(true) {
+    invariant deduction.given == given and only_due_lines_can_give(deduction, is_due)
+
     round += 1
     for index, line in lines {
+      invariant deduction.given == given and only_due_lines_can_give(deduction, is_due)
+
       if not replace(edit is_due[index], false) { continue }
-      for at in deduction.look_at(line, round) {
-        is_due[if line is :row(_) { given.height() + at } else { at }] = true
-      }
+      first_crossing = if line is :row(_) { given.height() } else { 0 }
+      make_due(edit is_due[first_crossing..], deduction.look_at(line, round))
     }
   }
 
   deduction
+}
+
+spec fn only_due_lines_can_give(deduction: Deduction, is_due: [Bool]) -> Bool {
+  (width, height) = (deduction.board.width, deduction.board.height)
+  is_due.size == height + width
+    and (every y in 0..height { is_due[y] or deduction.has_exhausted(:row(y)) })
+    and (every x in 0..width { is_due[height + x] or deduction.has_exhausted(:column(x)) })
+}
+
+fn make_due(edit is_due: [Bool], positions: [Size]) {
+  claim every at, was_due in old is_due { is_due[at] == (was_due or positions.has(at)) }
+
+  for at in positions { is_due[at] = true }
 }
 
 // Returns the rows and then the columns.
@@ -101,21 +128,55 @@ fn Deduction.new(given: Clues) -> Deduction {
   }
 }
 
+spec fn crosses_at_any(line: Line, other: Line, positions: [Int]) -> Bool {
+  match other {
+    :row(y) => line is :column(_) and positions.has(y)
+    :column(x) => line is :row(_) and positions.has(x)
+  }
+}
+
 // Settles what it can of one line, and returns the positions of those cells.
 fn Deduction.look_at(edit self, line: Line, round: Int) -> List<Size> {
   claim @given == old @given
+  claim @has_exhausted(line)
+  claim every other: Line {
+    if (old self).has_exhausted(other) and not crosses_at_any(line, other, result) {
+      @has_exhausted(other)
+    }
+  }
 
   before = @board.line(line)
   hint = Hint { line, round, before, after: line_solver.deduce(@given.of(line), before) }
   settled = hint.settled()
+  prove if settled.is_empty() { hint.after == hint.before }
   if settled.is_empty() { return settled }
   @board.set_line(line, hint.after)
+  prove every y in 0..@board.height {
+    if line == :row(y) {
+      @board.rows[y] == hint.after
+    } else {
+      crosses_at_any(line, :row(y), settled) or @board.rows[y] == (old @board).rows[y]
+    }
+  }
+
+  prove every x in 0..@board.width {
+    column = @board.rows.map(row => row[x])
+    if line == :column(x) {
+      column == hint.after
+    } else {
+      crosses_at_any(line, :column(x), settled) or column == (old @board).rows.map(row => row[x])
+    }
+  }
+
   @hints.push(hint)
   settled
 }
 
 // Returns the positions along its line of the cells that this hint settles.
 pub fn Hint.settled(self) -> List<Size> {
+  claim every at in result { at < @after.size }
+  claim every at, mark in @after { result.has(at) == (mark != @before[at]) }
+
   var positions = List<Size>()
   for at, mark in @after {
     if mark != @before[at] { positions.push(at) }

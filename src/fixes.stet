@@ -11,6 +11,8 @@ const max_fixes = 5
 // Toggling `cell` would leave `open_count` cells that need a guess.
 pub data Fix { cell: Cell, open_count: Int }
 
+pub fn Fix.makes_ready(self) -> Bool { @open_count == 0 }
+
 pub type Search {
   pub readonly puzzle: Frozen<Puzzle>,
   // The best comes first. Of two that are as good, the one that was tried first does.
@@ -23,9 +25,20 @@ pub type Search {
   claim every fix in @fixes { @puzzle.picture.has(fix.cell) }
   // A suggestion does what it says, and is an improvement.
   claim every fix in @fixes {
-    fix.open_count == open_count_after(@puzzle.picture, fix.cell)
+    fix.open_count == Puzzle(pictures.toggled(@puzzle.picture, fix.cell)).deduction.open_count()
   }
   claim every fix in @fixes { fix.open_count < @puzzle.deduction.open_count() }
+
+// A suggestion says "ready" just when making the change would mark the puzzle ready.
+pub proof fn ready_fix_makes_it_ready(search: Search, fix: Fix, changed: Puzzle) {
+  require search.fixes.has(fix)
+  require changed == Puzzle(pictures.toggled(search.puzzle.picture, fix.cell))
+  claim fix.open_count == changed.deduction.open_count()
+    and fix.makes_ready() == (changed.verdict() is :ready)
+
+  // A blank drawing has no open cells either, but isn't ready.
+  if pictures.is_blank(changed.picture) { puzzles.lone_cell_is_deduced(search.puzzle, fix.cell) }
+}
 
 // Starts with the cells that are closest to `focus`, since that's where the setter is working.
 pub fn Search.new(take puzzle: Frozen<Puzzle>, focus: Cell) -> Search {

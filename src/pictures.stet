@@ -6,7 +6,13 @@ pub type Picture = Grid<Bool>
 
 pub fn blank(width: Side, height: Side) -> Picture { grid.filled_by(width, height, _ => false) }
 
-pub fn is_blank(picture: Picture) -> Bool { picture.rows.all(row => not row.has(true)) }
+pub fn is_blank(picture: Picture) -> Bool {
+  claim result == every row in picture.rows {
+    every is_filled in row { not is_filled }
+  }
+
+  picture.rows.all(row => not row.has(true))
+}
 
 pub fn toggled(picture: Picture, cell: Cell) -> Picture {
   claim result.width == picture.width and result.height == picture.height

@@ -72,4 +72,22 @@ pub proof fn open_cell_needs_a_guess(puzzle: Puzzle, cell: Cell, is_filled: Bool
   prove puzzle.deduction.has_exhausted(:column(cell.x))
 }
 
+// It takes two filled cells to stall, so no single change can make a stalled drawing blank.
+pub proof fn lone_cell_is_deduced(puzzle: Puzzle, lone: Cell) {
+  require fills_at_most(puzzle.picture, lone)
+  claim puzzle.deduction.is_complete()
+
+  prove every y, row in puzzle.deduction.board.rows { not row.has(:unknown) } by {
+    prove every x, mark in row { mark is not :unknown } by {
+      settles_around_lone_cell(puzzle, lone, Cell { x, y })
+    }
+  }
+}
+
+pub spec fn fills_at_most(picture: Picture, lone: Cell) -> Bool {
+  every y, row in picture.rows {
+    every x, is_filled in row { not is_filled or (x == lone.x and y == lone.y) }
+  }
+}
+
 pub fn Puzzle.given(self) -> read Clues { @deduction.given }

@@ -77,7 +77,7 @@ fn suggestions(search: Search) {
       is_filled = search.puzzle.picture.at(fix.cell)
       look = looks.of_fix(is_filled, index + 1)
       action = if is_filled { "clear" } else { "fill" }
-      outcome = if fix.open_count == 0 { "ready" } else { "{fix.open_count} open" }
+      outcome = if fix.makes_ready() { "ready" } else { "{fix.open_count} open" }
       ui.styled_text([
         Run { text: look.glyph, style: look.style },
         Run { text: " {action} {fix.cell.y + 1},{fix.cell.x + 1}: {outcome}" },

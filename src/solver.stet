@@ -189,6 +189,13 @@ pub fn Deduction.is_complete(self) -> Bool { @board.rows.all(row => not row.has(
 
 // Returns how many cells would need a guess.
 pub fn Deduction.open_count(self) -> Int {
+  // It counts the cells of which the hints tell nothing.
+  claim result == range_list(0, @board.height).sum(y => {
+    range_list(0, @board.width).count(x => told(@hints, Cell { x, y }) is :unknown)
+  })
+
+  claim result >= 0 and (result == 0) == @is_complete()
+
   @board.rows.sum(row => row.count(mark => mark is :unknown))
 }
 

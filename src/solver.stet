@@ -4,6 +4,8 @@ import ./grid { Cell, Grid, Line }
 import ./line_solver { Mark, follows, is_exhausted }
 import ./pictures { Picture }
 
+part proofs/solver
+
 // What's known about each cell.
 pub type Board = Grid<Mark>
 
@@ -75,10 +77,21 @@ pub spec fn Deduction.has_exhausted(self, line: Line) -> Bool {
   }
 }
 
+// The first round is 1, and the next begins whenever the hints go back from a column to a row.
+pub spec fn counts_rounds(hints: [Hint]) -> Bool {
+  every index, hint in hints { hint.round == next_round(hints.get(index - 1), hint.line) }
+}
+
+pub spec fn next_round(previous: Hint?, line: Line) -> Int {
+  last = previous else return 1
+  if last.line is :column(_) and line is :row(_) { last.round + 1 } else { last.round }
+}
+
 // Looks at each line in turn until none has anything more to give.
 pub fn solve(given: Clues) -> Deduction {
   claim result.given == given
   claim every line: Line { result.has_exhausted(line) }
+  claim counts_rounds(result.hints)
 
   var deduction = Deduction.new(given)
   lines = all_lines(given)
@@ -87,10 +100,14 @@ pub fn solve(given: Clues) -> Deduction {
   var is_due = List.filled(lines.size, true), round = 0
   while is_due.has(true) {
     invariant deduction.given == given and only_due_lines_can_give(deduction, is_due)
+    invariant counts_rounds(deduction.hints)
+    invariant due_lines_are_in_round(deduction, is_due, 0, round + 1)
 
     round += 1
     for index, line in lines {
       invariant deduction.given == given and only_due_lines_can_give(deduction, is_due)
+      invariant counts_rounds(deduction.hints)
+      invariant due_lines_are_in_round(deduction, is_due, index, round)
 
       if not replace(edit is_due[index], false) { continue }
       first_crossing = if line is :row(_) { given.height() } else { 0 }
@@ -99,13 +116,6 @@ pub fn solve(given: Clues) -> Deduction {
   }
 
   deduction
-}
-
-spec fn only_due_lines_can_give(deduction: Deduction, is_due: [Bool]) -> Bool {
-  (width, height) = (deduction.board.width, deduction.board.height)
-  is_due.size == height + width
-    and (every y in 0..height { is_due[y] or deduction.has_exhausted(:row(y)) })
-    and (every x in 0..width { is_due[height + x] or deduction.has_exhausted(:column(x)) })
 }
 
 fn make_due(edit is_due: [Bool], positions: [Size]) {
@@ -128,17 +138,20 @@ fn Deduction.new(given: Clues) -> Deduction {
   }
 }
 
-spec fn crosses_at_any(line: Line, other: Line, positions: [Int]) -> Bool {
-  match other {
-    :row(y) => line is :column(_) and positions.has(y)
-    :column(x) => line is :row(_) and positions.has(x)
-  }
-}
-
 // Settles what it can of one line, and returns the positions of those cells.
 fn Deduction.look_at(edit self, line: Line, round: Int) -> List<Size> {
   claim @given == old @given
   claim @has_exhausted(line)
+  claim if result.is_empty() {
+    @hints == old @hints
+  } else {
+    @hints.last() is some(hint)
+      and @hints == old @hints + [hint]
+      and hint.line == line
+      and hint.round == round
+  }
+
+  claim every at in result { @board.has(line.cell(at)) }
   claim every other: Line {
     if (old self).has_exhausted(other) and not crosses_at_any(line, other, result) {
       @has_exhausted(other)
@@ -201,12 +214,58 @@ pub fn Deduction.open_count(self) -> Int {
 
 pub fn Deduction.round_count(self) -> Int { @hints.last()?.round else 0 }
 
+// The round of the first hint that tells a cell, or none if none does.
+pub spec fn round_told(hints: [Hint], cell: Cell) -> Int? {
+  claim (result is none) == (told(hints, cell) is :unknown)
+
+  last = try hints.last()
+  if told(hints, cell) is :unknown { return none }
+  round_told(hints[..hints.size - 1], cell) else last.round
+}
+
 // Returns the round in which each cell is settled, or none if this many hints leave it open.
 pub fn Deduction.rounds_found(self, hint_count: Size) -> Grid<Int?> {
+  claim result.width == @board.width and result.height == @board.height
+  claim every cell: Cell {
+    if result.has(cell) { result.at(cell) == round_told(@hints[..hint_count], cell) }
+  }
+
   var rounds = grid.filled_by<Int?>(@board.width, @board.height, _ => none)
-  for hint in @hints[..hint_count] {
-    for at in hint.settled() { rounds.set(hint.line.cell(at), hint.round) }
+  for index, hint in @hints[..hint_count] {
+    invariant rounds.width == @board.width and rounds.height == @board.height
+    invariant every cell: Cell {
+      if rounds.has(cell) { rounds.at(cell) == round_told(@hints[..index], cell) }
+    }
+
+    hint.stamp_round(edit rounds)
+    prove every cell: Cell {
+      if rounds.has(cell) { rounds.at(cell) == round_told(@hints[..index + 1], cell) }
+    } by {
+      hint_tells_first(@given, @hints, index, cell)
+    }
   }
 
   rounds
+}
+
+fn Hint.stamp_round(self, edit rounds: Grid<Int?>) {
+  claim rounds.width == old rounds.width and rounds.height == old rounds.height
+  claim every cell: Cell {
+    if rounds.has(cell) {
+      rounds.at(cell) == if @settles(cell) { @round } else { (old rounds).at(cell) }
+    }
+  }
+
+  positions = @settled()
+  for index, at in positions {
+    invariant rounds.width == old rounds.width and rounds.height == old rounds.height
+    invariant every cell: Cell {
+      is_done = any done in positions[..index] { @line.cell(done) == cell }
+      if rounds.has(cell) {
+        rounds.at(cell) == if is_done { @round } else { (old rounds).at(cell) }
+      }
+    }
+
+    rounds.set(@line.cell(at), @round)
+  }
 }

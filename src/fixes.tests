@@ -23,9 +23,7 @@ test "only open cells and their neighbors are tried" {
   expect search.waiting.size == 9 and search.waiting.all(cell => cell.x <= 2 and cell.y <= 2)
 }
 
-fn model_open_count(rows: [List<Bool>]) -> Int {
-  model.solve_by_trying(rows).sum(row => row.count(mark => mark is :unknown))
-}
+fn model_open_count(rows: [List<Bool>]) -> Int { model.solve_by_trying(rows).open_count() }
 
 test "it suggests the five nearby changes that most help the slow model" (seed: u64) {
   picture = Sample { width: 5, height: 4, seed }.picture()

@@ -1,5 +1,7 @@
 // A slow and obvious solver to test the real one against. It calls none of the real one's code.
+import ./grid { Line }
 import ./line_solver { Mark }
+import ./solver { Hint }
 
 pub fn all_fillings(size: Int) -> List<List<Bool>> {
   List.filled_by(1 << size, bits => List.filled_by(size, at => (bits >> at) % 2 == 1))
@@ -29,17 +31,41 @@ pub fn deduce_by_trying(truth: [Bool], known: [Mark]) -> List<Mark> {
   })
 }
 
-// Goes over every row and column until nothing changes, and returns the rows of what's known.
-pub fn solve_by_trying(truth: [List<Bool>]) -> List<List<Mark>> {
-  var known = truth.map(row => row.map(_ => Mark.unknown))
-  loop {
-    before = known
-    for y, row in truth { known[y] = deduce_by_trying(row, known[y]) }
-    for x in 0..truth[0].size {
-      column = deduce_by_trying(truth.map(row => row[x]), known.map(row => row[x]))
-      for y, mark in column { known[y][x] = mark }
-    }
+// `known` has the rows of what's known at the end, and `rounds` says when each cell was found.
+pub data Outcome { known: List<List<Mark>>, rounds: List<List<Int?>>, hints: List<Hint> = [] }
 
-    if known == before { return known }
+pub fn Outcome.open_count(self) -> Int { @known.sum(row => row.count(mark => mark is :unknown)) }
+
+// Each round goes over every row and then every column, until one changes nothing.
+pub fn solve_by_trying(truth: [List<Bool>]) -> Outcome {
+  (width, height) = (truth[0].size, truth.size)
+  var round = 0
+  var outcome = Outcome {
+    known: List.filled(height, List.filled(width, Mark.unknown)),
+    rounds: List.filled(height, List<Int?>.filled(width, none)),
   }
+
+  loop {
+    round += 1
+    hint_count = outcome.hints.size
+    for y in 0..height { outcome.try_line(truth, :row(y), round) }
+    for x in 0..width { outcome.try_line(truth, :column(x), round) }
+    if outcome.hints.size == hint_count { return outcome }
+  }
+}
+
+fn Outcome.try_line(edit self, truth: [List<Bool>], line: Line, round: Int) {
+  places: List<(Int, Int)> = match line {
+    :row(y) => List.filled_by(truth[0].size, x => (Int(x), y))
+    :column(x) => List.filled_by(truth.size, y => (x, Int(y)))
+  }
+
+  before = places.map(((x, y)) => @known[y][x])
+  after = deduce_by_trying(places.map(((x, y)) => truth[y][x]), before)
+  if after == before { return }
+  for at, (x, y) in places {
+    if after[at] != before[at] { (@known[y][x], @rounds[y][x]) = (after[at], round) }
+  }
+
+  @hints.push(Hint { line, round, before, after })
 }

@@ -18,3 +18,7 @@ pub fn Sample.picture(self) -> Picture {
 pub fn drawn(rows: Str) -> Picture {
   pictures.parse(rows.replace(" ", "\n")) catch e { panic("a test's picture is wrong: {e}") }
 }
+
+// Random pictures seldom take many rounds. The first of these takes 10, and the second stalls in 9.
+pub const slow_to_solve = "....#.. #..#..# ##..##. .#...## ##.#... .###..."
+pub const slow_to_stall = "#..#..# #.##..# .##.#.. ..#.##. #...#.. #......"

@@ -1,5 +1,5 @@
 import ./model
-import ./samples { Sample, drawn }
+import ./samples { Sample, drawn, slow_to_solve, slow_to_stall }
 
 fn solved(rows: Str) -> Deduction { solve(clues.for_picture(drawn(rows))) }
 
@@ -24,9 +24,28 @@ test "a puzzle with one solution can still need a guess" {
   expect solved("#..# .##.").open_count() == 8
 }
 
-test "it settles just what the slow model does" (sample: Sample) {
-  picture = sample.picture()
-  expect solve(clues.for_picture(picture)).board.rows == model.solve_by_trying(picture.rows)
+fn expect_same_as_model(picture: Picture) {
+  deduction = solve(clues.for_picture(picture))
+  expected = model.solve_by_trying(picture.rows)
+  expect deduction.board.rows == expected.known and deduction.hints == expected.hints
+  expect deduction.rounds_found(deduction.hints.size).rows == expected.rounds
+  expect deduction.open_count() == expected.open_count()
+}
+
+test "it settles just what the slow model does, in the same rounds" (sample: Sample) {
+  expect_same_as_model(sample.picture())
+}
+
+test "it keeps to the slow model over many rounds" {
+  (rows, rounds) = each((slow_to_solve, 10), (slow_to_stall, 9))
+  expect_same_as_model(drawn(rows))
+  expect solved(rows).round_count() == rounds
+}
+
+test "a staircase beside a wall is solved a step in each round, however long it is" {
+  stairs = grid.filled_by(122, 120, cell => cell.x == 0 or cell.x - cell.y is 1..=2)
+  deduction = solve(clues.for_picture(stairs))
+  expect deduction.is_complete() and deduction.round_count() == 119
 }
 
 test "each hint starts from the hints before it, and adds something" (sample: Sample) {

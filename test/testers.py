@@ -79,12 +79,16 @@ def read_clues(sheet):
 def follow_hints(sheet, rows, columns):
     """Returns what the hints tell, having checked that the opposite of each cell is impossible."""
     board = [["?"] * len(columns) for _ in rows]
-    for kind, number, steps in re.findall(r"^\d+\. (Row|Column) (\d+) \(.*\): (.*)\.$", sheet, re.M):
+    for count, hint in enumerate(sheet.split("\n\n")[3].splitlines(), 1):
+        parts = re.fullmatch(rf"{count}\. (Row|Column) (\d+) \((.*)\): (.+)\.", hint)
+        assert parts, f"hint {count} is {hint}"
+        kind, number, quoted, steps = parts.groups()
         index = int(number) - 1
         if kind == "Row":
             clue, places = rows[index], [(index, x) for x in range(len(columns))]
         else:
             clue, places = columns[index], [(y, index) for y in range(len(rows))]
+        assert quoted == " ".join(map(str, clue or [0])), f"{hint} misquotes its clue"
         before = "".join(board[y][x] for y, x in places)
         for step in steps.split("; "):
             mark, opposite = "#." if step.startswith("fill") else ".#"
@@ -97,9 +101,33 @@ def follow_hints(sheet, rows, columns):
     return ["".join(row) for row in board]
 
 
-def check(width, height, density, shown, verdict):
+def check_stalled(told, rows, columns):
+    """Checks that each open cell could be filled or empty, by its row and by its column."""
+    lines = told + ["".join(column) for column in zip(*told)]
+    open_cells = [
+        (clue, line, at)
+        for clue, line in zip(rows + columns, lines)
+        for at, cell in enumerate(line) if cell == "?"
+    ]
+
+    # This solver would need minutes for all of the largest puzzle's cells, so it samples those.
+    for clue, line, at in random.Random(3).sample(open_cells, min(len(open_cells), 2000)):
+        for mark in "#.":
+            assert can_fit(clue, line[:at] + mark + line[at + 1:]), f"{clue} settles more of {line}"
+
+
+def noise(width, height, density):
     rng = random.Random(2)
-    picture = ["".join(".#"[rng.random() < density] for _ in range(width)) for _ in range(height)]
+    return ["".join(".#"[rng.random() < density] for _ in range(width)) for _ in range(height)]
+
+
+def staircase(steps):
+    """A picture that takes about one round for each step."""
+    return ["#" + "." * y + "##" + "." * (steps - 1 - y) for y in range(steps)]
+
+
+def check(picture, shown, verdict):
+    width, height = len(picture[0]), len(picture)
     folder = pathlib.Path(f"{width}x{height}")
     folder.mkdir()
 
@@ -116,10 +144,16 @@ def check(width, height, density, shown, verdict):
     told = follow_hints(sheet, rows, columns)
     assert sheet.split("\n")[1].split(":")[0] == verdict
     assert (told == picture) == (verdict == "READY")
+    assert sheet.startswith(f"Nonogram, {width} wide and {height} tall\n")
+    if verdict == "NOT READY":
+        said = re.search(r"leave ([\d,]+) cells open", sheet)[1]
+        assert int(said.replace(",", "")) == "".join(told).count("?")
+        check_stalled(told, rows, columns)
 
 
-check(100, 100, 0.66, "Found in round", "READY")
-check(40, 25, 0.5, "Try at", "NOT READY")
+check(noise(100, 100, 0.66), "Found in round", "READY")
+check(staircase(200), "Found in round", "READY")
+check(noise(40, 25, 0.5), "Try at", "NOT READY")
 
 # Keys still work in the middle of a search that would take an hour.
-check(300, 300, 0.5, "Trying", "NOT READY")
+check(noise(300, 300, 0.5), "Trying", "NOT READY")

@@ -1,23 +1,12 @@
-// A Session runs the view with no terminal.
 import io
 import system { FakeDisk }
+import ./model
+import ./pictures { Picture }
 import ./puzzles { Puzzle }
-import ./samples { drawn }
+import ./samples { Sample, drawn, slow_to_solve, slow_to_stall }
+import ./screens { app_for, app_with, frame_after, frame_after_search, screen_after }
 
 with Fs, Disk, FileInfo, FileControl = FakeDisk.new()
-
-fn app_with(rows: Str) -> App {
-  (folder, picture) = storage.open("cat", drawn(rows))
-  App { shop: Workshop(picture), folder }
-}
-
-fn frame_after(edit app: App, keys: Str) -> Frame {
-  var session = ui.Session.new((80, 24))
-  session.send_keys(keys)
-  session.render((edit provider) => with ui.View = edit provider { show(edit app) })
-}
-
-fn screen_after(edit app: App, keys: Str) -> Text { frame_after(edit app, keys).text() }
 
 test "letters and arrows move, draw and drag alike" {
   var app = app_with("... ...")
@@ -38,6 +27,79 @@ test "a cell's color says in which round it's found" {
   expect runs.any(run => run.text == "████" and run.style.color == looks.Band.first.color)
 }
 
+test "the legend gives each color the rounds that have it" {
+  var app = app_with("#")
+  runs = frame_after(edit app, "").runs()[5].filter(run => run.text.starts_with("█"))
+  expect runs.map(run => (copy run.text.trim(), run.style.color)) == [
+    ("█1", screens.color_of_round(1)),
+    ("█2", screens.color_of_round(2)),
+    ("█3-4", screens.color_of_round(3)),
+    ("█5-7", screens.color_of_round(5)),
+    ("█8+", screens.color_of_round(8)),
+  ]
+}
+
+fn expect_cells_match_model(frame: Frame, shop: Workshop) {
+  picture = shop.puzzle.picture
+  rounds = model.solve_by_trying(picture.rows).rounds
+  for y, row in screens.cell_looks(frame, picture) {
+    for x, look in row {
+      is_filled = picture.rows[y][x]
+      if shop.cursor.x == x and shop.cursor.y == y {
+        expect look.glyph == "[]" and look.style.reverse == is_filled
+      } else if shop.search.fixes.find_where(fix => fix.cell.x == x and fix.cell.y == y)
+          is some(at) {
+        expect look.glyph == if is_filled { "-{at + 1}" } else { "+{at + 1}" }
+      } else if rounds[y][x] is some(round) {
+        expect look == screens.found_look(is_filled, round)
+      } else {
+        expect look.glyph == (if is_filled { "▒▒" } else { " ?" }) and look.style.color is :red
+      }
+    }
+  }
+}
+
+// Reads the numbers to the right of each row, and below each column.
+fn expect_clues_match_model(frame: Frame, picture: Picture) {
+  lines = frame.text().lines()[1..23].map(line => line.char_list())
+  for y, row in picture.rows {
+    beside = lines[y][2 + 2 * picture.width..80 - sidebar_width]
+    expect beside.map(char => "{char}").join("").trim() == screens.clue_text(row)
+  }
+
+  for x in 0..picture.width {
+    below = lines[picture.height..].map(line => "{line[2 + 2 * x]}{line[3 + 2 * x]}")
+    expect below.join("").trim() == screens.clue_text(picture.rows.map(row => row[x]))
+  }
+}
+
+test "cells that are found in each of ten rounds get the legend's colors" {
+  var app = app_with(each(slow_to_solve, slow_to_stall))
+  _ = frame_after(edit app, each("", "l"))  // The cursor hides one cell's color.
+  frame = frame_after_search(edit app)
+  expect_cells_match_model(frame, app.shop)
+}
+
+test "the grid marks a cell to clear with a minus, and one to fill with a plus" {
+  var app = app_with(".#. ..#")
+  screen = frame_after_search(edit app).text()
+  expect screen.contains("1 []-1+3 1") and screen.contains("2 +2+4-5 1")
+}
+
+test "after any strokes, the grid shows the model's clues and rounds" (
+  sample: Sample,
+  choices: [u8; 8],
+) {
+  var app = app_for(sample.picture())
+  keys = "hjklHJKL  [\{urn".char_list()  // The model is too slow for a picture that keeps growing.
+  for choice in choices {
+    _ = frame_after(edit app, "{keys[choice % keys.size]}")
+    frame = frame_after_search(edit app)
+    expect_clues_match_model(frame, app.shop.puzzle.picture)
+    expect_cells_match_model(frame, app.shop)
+  }
+}
+
 test "brackets resize, and u and r undo and redo" {
   var app = app_with("##")
   _ = screen_after(edit app, "]]}[}\{uuur")
@@ -55,18 +117,10 @@ test "the verdict follows each stroke" {
   expect not screen.contains("READY")
 }
 
-fn screen_after_search(edit app: App) -> Text {
-  var session = ui.Session.new((80, 24))
-  loop {
-    frame = session.render((edit provider) => with ui.View = edit provider { show(edit app) })
-    session.advance(session.next_timeout() else return frame.text())
-  }
-}
-
 test "suggestions appear by themselves, and n goes to the best" {
   var app = app_with("... .#. ..#")
   expect screen_after(edit app, "").contains("Trying 0 of 9…")
-  screen = screen_after_search(edit app)
+  screen = frame_after_search(edit app).text()
   expect screen.contains("+1 fill 1,3: ready") and screen.contains("1 [] ·+1 0")
   expect screen_after(edit app, "n ").contains("READY")
   expect screen_after(edit app, "n").contains("There's no change to suggest.")

@@ -1,0 +1,61 @@
+// Runs the view with no terminal, and reads the screen back as the setter would.
+import extra/term_ui as ui
+import extra/tui { Color, Frame, Style }
+import ./canvas { Look }
+import ./model
+import ./pictures { Picture }
+import ./samples { drawn }
+import ./storage
+import ./view { App, show }
+import ./workshop { Workshop }
+
+pub fn app_for(fresh: Picture) -> App {
+  (folder, picture) = storage.open("cat", fresh)
+  App { shop: Workshop(picture), folder }
+}
+
+pub fn app_with(rows: Str) -> App { app_for(drawn(rows)) }
+
+pub fn frame_after(edit app: App, keys: Str) -> Frame {
+  var session = ui.Session.new((80, 24))
+  session.send_keys(keys)
+  session.render((edit provider) => with ui.View = edit provider { show(edit app) })
+}
+
+pub fn screen_after(edit app: App, keys: Str) -> Text { frame_after(edit app, keys).text() }
+
+pub fn frame_after_search(edit app: App) -> Frame {
+  var session = ui.Session.new((80, 24))
+  loop {
+    frame = session.render((edit provider) => with ui.View = edit provider { show(edit app) })
+    session.advance(session.next_timeout() else return frame)
+  }
+}
+
+// Returns how each cell is painted. The picture has to be under 10 tall, and all in view.
+pub fn cell_looks(frame: Frame, picture: Picture) -> List<List<Look>> {
+  frame.runs()[1..picture.height + 1].map(runs => {
+    chars = runs.flat_map(run => run.text.char_list().map(char => (char, run.style)))
+    List.filled_by(picture.width, x => {
+      (first, style) = chars[2 + 2 * x]
+      Look { glyph: "{first}{chars[3 + 2 * x].0}", style }
+    })
+  })
+}
+
+// The legend that README.md describes, from blue to orange.
+pub table color_of_round(round: Int) -> Color {
+  1     => :numbered(33)
+  2     => :numbered(44)
+  3..=4 => :numbered(41)
+  5..=7 => :numbered(184)
+  else  => :numbered(208)
+}
+
+pub fn found_look(is_filled: Bool, round: Int) -> Look {
+  Look { glyph: if is_filled { "██" } else { " ·" }, style: Style { color: color_of_round(round) } }
+}
+
+pub fn clue_text(cells: [Bool]) -> Text {
+  if cells.has(true) { model.run_lengths(cells).map(run => "{run}").join(" ") } else { "0" }
+}

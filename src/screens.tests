@@ -59,3 +59,14 @@ pub fn found_look(is_filled: Bool, round: Int) -> Look {
 pub fn clue_text(cells: [Bool]) -> Text {
   if cells.has(true) { model.run_lengths(cells).map(run => "{run}").join(" ") } else { "0" }
 }
+
+pub fn sidebar_lines(frame: Frame) -> List<Text> {
+  text = frame.text()
+  text.lines().filter_map(line => line.split_text("│").get(1)).map(line => copy line.trim())
+}
+
+// Returns the sidebar's paragraphs, each with its lines joined by spaces.
+pub fn sidebar_of(frame: Frame) -> List<Text> {
+  lines = sidebar_lines(frame)
+  lines.split_where(line => line.is_empty()).map(part => part.join(" ")).filter(part => part != "")
+}

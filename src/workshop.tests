@@ -47,6 +47,14 @@ test "the suggestions are visited in turn, and a stroke drops them" {
   expect visited.size == 4 and shop.puzzle.verdict() is :ready and shop.search.fixes.is_empty()
 }
 
+test "the suggestions are visited best first, and then from the top again" {
+  var shop = Workshop(drawn(".#. ..#"))
+  shop.think()
+  for rank in [0, 1, 2, 3, 4, 0] {
+    expect shop.visit_next_fix() and shop.cursor == shop.search.fixes[rank].cell
+  }
+}
+
 type Action = move(Direction) | drag(Direction) | move_edge(Direction) | toggle | think | visit
 
 test "undo goes back through every drawing, and redo returns" (

@@ -1,0 +1,89 @@
+import system { FakeDisk }
+import ./model
+import ./samples { Sample, slow_to_solve }
+import ./screens { app_for, app_with, clue_text, frame_after, frame_after_search, sidebar_of }
+import ./view { App }
+
+with Fs, Disk, FileInfo, FileControl = FakeDisk.new()
+
+fn verdict_by_model(rows: [List<Bool>]) -> Text {
+  if rows.all(row => not row.has(true)) { return "BLANK Space fills a cell." }
+  outcome = model.solve_by_trying(rows)
+  if outcome.open_count() > 0 {
+    return "NEEDS A GUESS {outcome.open_count()} cells left open"
+  }
+
+  rounds = outcome.hints[outcome.hints.size - 1].round
+  "READY {outcome.hints.size.with_noun("hint", "hints")}, {rounds.with_noun("round", "rounds")}"
+}
+
+test "the verdict and its counts are the model's" (sample: Sample) {
+  var app = app_for(sample.picture())
+  expect sidebar_of(frame_after(edit app, ""))[0] == verdict_by_model(sample.picture().rows)
+}
+
+test "a ready puzzle says how many rounds it takes, and has no suggestions" {
+  var app = app_with(slow_to_solve)
+  paragraphs = sidebar_of(frame_after_search(edit app))
+  expect paragraphs[0].ends_with(" hints, 10 rounds")
+  expect paragraphs[2..] == ["Row 1: 1 Column 1: 2 1"]
+}
+
+test "the full clues are those of the cursor's row and column" (sample: Sample, x: u8, y: u8) {
+  var app = app_for(sample.picture()), rows = sample.picture().rows
+  (across, down) = (x % sample.width, y % sample.height)
+  frame = frame_after(edit app, "{"l".repeat(across)}{"j".repeat(down)} ")
+  rows[down][across] = not rows[down][across]
+  row_clue = "Row {down + 1}: {clue_text(rows[down])}"
+  column_clue = "Column {across + 1}: {clue_text(rows.map(row => row[across]))}"
+  expect sidebar_of(frame).last() == "{row_clue} {column_clue}"
+}
+
+fn suggestions_on_screen(edit app: App) -> List<Text> {
+  lines = screens.sidebar_lines(frame_after_search(edit app))
+  lines.filter(line => line.starts_with("+") or line.starts_with("-"))
+}
+
+// Returns the keys that go from the top left to the cell in a line such as "+1 fill 2,3: ready".
+fn keys_to_reach(suggestion: Str) -> Text {
+  numbers = suggestion.replace(",", " ").replace(":", "").words().filter_map(word => word.to_int())
+  [_rank, row, column, ..] = numbers else panic("{suggestion} names no cell")
+  "{"j".repeat(row - 1)}{"l".repeat(column - 1)}"
+}
+
+// Makes each suggested change by the keys, and compares what happens with what the sidebar said.
+fn expect_suggestions_come_true(edit app: App) {
+  for index, said in suggestions_on_screen(edit app) {
+    var trial = copy app
+    frame = frame_after(edit trial, "{keys_to_reach(said)} ")
+    (rows, cell) = (trial.shop.puzzle.picture.rows, trial.shop.cursor)
+    verdict_shown = sidebar_of(frame)[0]
+    expect verdict_shown == verdict_by_model(rows)
+
+    action = if rows[cell.y][cell.x] { "+{index + 1} fill" } else { "-{index + 1} clear" }
+    open_count = model.solve_by_trying(rows).open_count()
+    outcome = if verdict_shown.starts_with("READY") { "ready" } else { "{open_count} open" }
+    expect said == "{action} {cell.y + 1},{cell.x + 1}: {outcome}"
+  }
+}
+
+test "each suggestion does just what it says" (seed: u64) {
+  var app = app_for(Sample { width: 6, height: 5, seed }.picture())
+  expect_suggestions_come_true(edit app)
+}
+
+test "a suggestion that isn't enough says how many cells stay open" {
+  var app = app_with("#.... .#... ..... ...#. ....#")
+  expect suggestions_on_screen(edit app) == [
+    "-1 clear 1,1: 9 open",
+    "-2 clear 2,2: 9 open",
+    "-3 clear 4,4: 9 open",
+    "-4 clear 5,5: 9 open",
+  ]
+  expect_suggestions_come_true(edit app)
+}
+
+test "it says so if no single change helps" {
+  var app = app_with("#..#.. .#..#. ..#..# #..#.. .#..#. ..#..#")
+  expect sidebar_of(frame_after_search(edit app))[2] == "No single change nearby helps."
+}

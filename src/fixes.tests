@@ -21,9 +21,36 @@ test "any change mends a diagonal, and the closest comes first" {
 test "only open cells and their neighbors are tried" {
   search = search_of(drawn("#.... .#... ..... ....."))
   expect search.waiting.size == 9 and search.waiting.all(cell => cell.x <= 2 and cell.y <= 2)
+
+  middle = search_of(drawn("...... ...... ..#... ...#.. ...... ......")).waiting
+  expect middle.size == 16 and middle.all(cell => cell.x is 1..=4 and cell.y is 1..=4)
 }
 
 fn model_open_count(rows: [List<Bool>]) -> Int { model.solve_by_trying(rows).open_count() }
+
+// The cells that the model leaves open, and the eight around each.
+fn model_nearby(picture: Picture) -> Set<Cell> {
+  var cells = Set<Cell>()
+  for y, row in model.solve_by_trying(picture.rows).known {
+    for x, mark in row {
+      if mark is not :unknown { continue }
+      for around in 0..9 {
+        cells.add(Cell { x: x + around % 3 - 1, y: y + around / 3 - 1 })
+      }
+    }
+  }
+
+  cells.retain(cell => picture.has(cell))
+  cells
+}
+
+test "each nearby cell is tried once, outward from the cursor" (sample: Sample, x: u8, y: u8) {
+  focus = Cell { x: x % sample.width, y: y % sample.height }
+  order = search_of(sample.picture(), focus).waiting.reversed()
+  nearby = model_nearby(sample.picture())
+  expect Set.of(order) == nearby and order.size == nearby.size
+  expect order.map(cell => (cell.x - focus.x).abs() + (cell.y - focus.y).abs()).is_sorted()
+}
 
 test "it suggests the five nearby changes that most help the slow model" (seed: u64) {
   picture = Sample { width: 5, height: 4, seed }.picture()

@@ -35,6 +35,15 @@ pub type Workshop {
     was = old @puzzle.picture
     @puzzle.picture == was or ends_with(@past, was) or ends_with(@undone, was)
   }
+  // Only undo shortens the history. Anything else that changes the drawing adds the old one to it.
+  claim every method except [undo] {
+    (@puzzle == old @puzzle and @past == old @past)
+      or adds_one(old @past, @past, old @puzzle.picture)
+  }
+
+spec fn adds_one(shorter: [Version], longer: [Version], picture: Picture) -> Bool {
+  ends_with(longer, picture) and longer[..longer.size - 1] == shorter
+}
 
 spec fn ends_with(versions: [Version], picture: Picture) -> Bool {
   versions.last() is some(last) and last.picture.value == picture
@@ -52,7 +61,12 @@ pub fn Workshop.move(edit self, direction: Direction) {
   if @puzzle.picture.has(next) { @cursor = next }
 }
 
-pub fn Workshop.toggle(edit self) { @change_to(pictures.toggled(@puzzle.picture, @cursor)) }
+pub fn Workshop.toggle(edit self) {
+  // This is the very change that a suggestion for the cursor's cell has tried.
+  claim @puzzle.value == Puzzle(pictures.toggled(old @puzzle.picture, old @cursor))
+
+  @change_to(pictures.toggled(@puzzle.picture, @cursor))
+}
 
 // Moves, and makes the cell there match the one that the cursor left.
 pub fn Workshop.drag(edit self, direction: Direction) {
@@ -71,7 +85,8 @@ pub fn Workshop.move_edge(edit self, direction: Direction) {
 // Returns false if there's nothing to undo.
 pub fn Workshop.undo(edit self) -> Bool {
   claim result == (old @past.size > 0)
-  claim if result { ends_with(old @past, @puzzle.picture) }
+  claim if result { adds_one(@past, old @past, @puzzle.picture) } else { self == old self }
+  claim if result { adds_one(old @undone, @undone, old @puzzle.picture) }
 
   version = @past.pop() else return false
   @undone.push(@current_version())
@@ -84,7 +99,7 @@ pub fn Workshop.undo(edit self) -> Bool {
 // Returns false if there's nothing to redo.
 pub fn Workshop.redo(edit self) -> Bool {
   claim result == (old @undone.size > 0)
-  claim if result { ends_with(old @undone, @puzzle.picture) }
+  claim if result { adds_one(@undone, old @undone, @puzzle.picture) } else { self == old self }
 
   version = @undone.pop() else return false
   @past.push(@current_version())

@@ -126,12 +126,64 @@ test "suggestions appear by themselves, and n goes to the best" {
   expect screen_after(edit app, "n").contains("There's no change to suggest.")
 }
 
+// Types the keys, and then lets some time go by.
+fn screen_in_time(edit app: App, edit session: ui.Session, keys: Str, time: Duration) -> Text {
+  session.send_keys(keys)
+  var frame = session.render((edit provider) => with ui.View = edit provider { show(edit app) })
+  for _ in 0..time.ms() by 50 {
+    session.advance(50ms)
+    frame = session.render((edit provider) => with ui.View = edit provider { show(edit app) })
+  }
+
+  frame.text()
+}
+
+fn saved() -> Text { io.read_text("cat/drawing.txt") }
+
+test "each change is saved in a quarter of a second, even behind the hints or the keys" {
+  var app = app_with("..."), session = ui.Session.new((80, 24))
+  _ = screen_in_time(edit app, edit session, " ", 250ms)
+  expect saved() == "#..\n"
+  _ = screen_in_time(edit app, edit session, "L{each("", "t", "?")}", 250ms)
+  expect saved() == "##.\n"
+}
+
+test "drawing without a pause doesn't put off the save" {
+  var app = app_with("......"), session = ui.Session.new((80, 24))
+  for key in [" ", "L", "L", "L", "L"] { _ = screen_in_time(edit app, edit session, key, 50ms) }
+  expect saved() == "#####.\n"
+}
+
+test "nor does a long search" {
+  var app = app_for(grid.filled_by(30, 30, cell => cell.x == cell.y))
+  var session = ui.Session.new((80, 24))
+  expect screen_in_time(edit app, edit session, " ", 250ms).contains("Trying")
+  expect pictures.parse(saved()) == app.shop.puzzle.picture
+}
+
+test "a warning stays until a save works, which needs no further stroke" {
+  var app = app_with(".."), session = ui.Session.new((80, 24))
+  Fs.free_bytes = 0
+  expect screen_in_time(edit app, edit session, " ", 250ms).contains("Not saved")
+  expect screen_in_time(edit app, edit session, "lt", 0ms).contains("Not saved")
+  expect screen_in_time(edit app, edit session, "t", 1s).contains("Not saved")
+  Fs.free_bytes = 1_000_000
+  expect not screen_in_time(edit app, edit session, "", 250ms).contains("Not saved")
+  expect saved() == "#.\n"
+}
+
 test "e exports the drawing as it is now" {
   var app = app_with("#. .#")
   expect screen_after(edit app, "e").contains("marked NOT READY")
   expect io.read_text("cat/puzzle.txt").contains("\nNOT READY")
   expect screen_after(edit app, " e").contains("marked READY")
   expect io.read_text("cat/puzzle.txt").contains("\nREADY")
+}
+
+test "later strokes leave an export alone" {
+  var app = app_with("#. .#"), session = ui.Session.new((80, 24))
+  _ = screen_in_time(edit app, edit session, "e ", 1s)
+  expect saved() == "..\n.#\n" and io.read_text("cat/puzzle.txt").contains("\nNOT READY")
 }
 
 test "an export that fails says so" {

@@ -21,8 +21,8 @@
   quarter of a second, and again on the way out, even after Ctrl-C or SIGTERM.
 - A `drawing.txt` that isn't a drawing, or that another program changes during a session, is never
   overwritten.
-- If the drawing can't be saved, a warning stays on the screen. If it still can't at the end, it's
-  printed, and the exit code is 1.
+- If the drawing can't be saved, a warning stays on the screen until a save works, even after an
+  undo. If it still can't at the end, it's printed, and the exit code is 1.
 - An export replaces `puzzle.txt`. Later strokes don't change that file until the next export.
 - Resizing moves the right or the bottom edge, and can be undone. Undo doesn't outlast the session.
 - Changes are tried outward from where the cursor was at the last stroke, and of two that help as

@@ -42,6 +42,7 @@ pub fn Folder.needs_save(self, picture: Picture) -> Bool { @saved != picture }
 
 pub fn Folder.save(edit self, picture: Picture) {
   if not @needs_save(picture) { return }
+  @saved = none
   io.make_folders(@path)
   file: Path = "{@path}/{drawing_name}"
   seen = file_changes.snapshot(file)
@@ -51,7 +52,6 @@ pub fn Folder.save(edit self, picture: Picture) {
 
   // A save can fail after it has replaced the file, so until it succeeds, either may be there.
   contents = pictures.to_text(picture).into_bytes()
-  @saved = none
   @own_contents.push_unique(contents)
   seen.replace_if_unchanged(file, contents)
   @saved = picture

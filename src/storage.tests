@@ -20,6 +20,19 @@ test "nothing is written until something is drawn" {
   expect not io.exists("cat")
 }
 
+test "another program's change is left alone, even if it's a drawing that was saved earlier" {
+  var folder = opened()
+  folder.save(drawn("#."))
+  folder.save(drawn("##"))
+  theirs = each("#.\n", "shopping list", "")
+  io.save("cat/drawing.txt", theirs)
+  expect folder.save(drawn(".#")) fails :changed_elsewhere
+
+  // The last drawing that was saved is no longer there either.
+  expect folder.save(drawn("##")) fails :changed_elsewhere
+  expect io.read_text("cat/drawing.txt") == theirs
+}
+
 test "of two sessions that save at once, one wins and the other is told" {
   var first = opened(), second = opened()
   winners = tasks.map([(first, drawn("#.")), (second, drawn(".#"))], ((session, picture)) => {

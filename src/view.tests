@@ -172,6 +172,16 @@ test "a warning stays until a save works, which needs no further stroke" {
   expect saved() == "#.\n"
 }
 
+test "once another program has changed the file, undoing doesn't hide the warning" {
+  var app = app_with("..."), session = ui.Session.new((80, 24))
+  warning = "Not saved: another program has changed drawing.txt"
+  _ = screen_in_time(edit app, edit session, " ", 250ms)
+  io.save("cat/drawing.txt", "..#\n")
+  expect screen_in_time(edit app, edit session, "L", 250ms).contains(warning)
+  expect screen_in_time(edit app, edit session, "u", 250ms).contains(warning)
+  expect saved() == "..#\n"
+}
+
 test "e exports the drawing as it is now" {
   var app = app_with("#. .#")
   expect screen_after(edit app, "e").contains("marked NOT READY")

@@ -38,6 +38,10 @@ fn run_on_screen(edit app: App) -> ui.Ending {
 }
 
 fn main() -> u8 {
+  // However the setter leaves the screen, the drawing is then saved or printed.
+  claim after run_on_screen returned _ { storage.Folder.save returned _ or Console.print called }
+  claim never uses files except [files.read, storage.Folder.save, storage.Folder.export]
+
   options = cli.read<Options>("nonogram") catch e { return cli.report(e) }
   fresh = pictures.blank(options.width, options.height)
   (folder, picture) = storage.open(options.folder.path(), fresh) catch e {

@@ -1,5 +1,5 @@
 // The folder that holds one puzzle's files.
-import file_changes
+import file_changes { Snapshot }
 import io
 import ./pictures { Picture }
 import ./puzzles { Puzzle }
@@ -41,6 +41,25 @@ pub fn open(path: Path, take fresh: Picture) -> (Folder, Picture) {
 pub fn Folder.needs_save(self, picture: Picture) -> Bool { @saved != picture }
 
 pub fn Folder.save(edit self, picture: Picture) {
+  // A picture only counts as saved once its text has been written, and after a failure none does.
+  claim if succeeds { @saved == picture } else { @saved is none }
+  claim if succeeds and old @saved != picture {
+    any Snapshot.replace_if_unchanged(_, _, written) returned _ {
+      written == pictures.to_text(picture).bytes
+    }
+  }
+
+  // It only replaces what this session has read or written.
+  claim before Snapshot.replace_if_unchanged(replaced, _, _) {
+    if replaced.bytes is some(found) { (old @own_contents).has(found) }
+  }
+
+  claim never uses files except [
+    io.make_folders,
+    file_changes.snapshot,
+    Snapshot.replace_if_unchanged,
+  ]
+
   if not @needs_save(picture) { return }
   @saved = none
   io.make_folders(@path)

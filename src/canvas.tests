@@ -37,6 +37,20 @@ test "a large picture scrolls, and a clue that's cut short says so" {
   ]
 }
 
+test "clues scroll with their own rows and columns" {
+  triangle = grid.filled_by(30, 30, cell => cell.x <= cell.y)
+  expect painted(triangle, (24, 9), Cell { x: 17, y: 15 }) == [
+    "↑←   15        20   →",
+    "13  . . . . . . . . 13",
+    "14 ## . . . . . . . 14",
+    "15 #### . . . . . . 15",
+    "16 ###### .[] . . . 16",
+    "17 ######## . . . . 17",
+    "18 ########## . . . 18",
+    "↓  1716151413121110",
+  ]
+}
+
 test "cells widen when a column's clue can have three digits" {
   lines = painted(drawn("##. ".repeat(100)), (30, 5), Cell { x: 2, y: 0 })
   expect lines[1] == "  1 ###### [] 2" and lines[4] == "↓   100100  0"

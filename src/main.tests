@@ -50,6 +50,13 @@ test "a drawing carries on where it was left, at its own size" {
   expect main() == 0 and saved() == "##\n"
 }
 
+test "a new drawing is 15 by 15 by default" {
+  run_as_written()
+  Env.arguments = ["cat"]
+  Stdin.after(1s, " q")
+  expect main() == 0 and saved().lines().map(line => line.size) == List.filled(15, 15)
+}
+
 test "a file that isn't a drawing is left alone" {
   run_as_written()
   io.make_folders("cat")

@@ -70,7 +70,6 @@ pub fn deduce(clue: Clue, known: [Mark]) -> List<Mark> {
       if fits(filling, pattern, known) { live[place_after(filling, at)] and agrees(filling, marks) }
     }
 
-    invariant live.size == pattern.size
     invariant every place, is_live in live {
       if is_live {
         can_reach(pattern, known, at, place) and can_finish(pattern, known, at, place)

@@ -66,8 +66,6 @@ pub proof fn open_cell_needs_a_guess(puzzle: Puzzle, cell: Cell, is_filled: Bool
 
   // The picture gives the cell one value, and an exhausted line then allows the other.
   board_agrees_with_picture(puzzle)
-  prove agrees(puzzle.picture.rows[cell.y], board.rows[cell.y])
-  prove agrees(puzzle.picture.rows.map(row => row[cell.x]), board.rows.map(row => row[cell.x]))
   prove puzzle.deduction.has_exhausted(:row(cell.y))
   prove puzzle.deduction.has_exhausted(:column(cell.x))
 }

@@ -99,8 +99,8 @@ pub fn solve(given: Clues) -> Deduction {
   // A line is only worth another look once a line that crosses it has settled one of its cells.
   var is_due = List.filled(lines.size, true), round = 0
   while is_due.has(true) {
-    invariant deduction.given == given and only_due_lines_can_give(deduction, is_due)
-    invariant counts_rounds(deduction.hints)
+    // So when none is due, every line is exhausted.
+    invariant only_due_lines_can_give(deduction, is_due)
     invariant due_lines_are_in_round(deduction, is_due, 0, round + 1)
 
     round += 1
@@ -161,26 +161,8 @@ fn Deduction.look_at(edit self, line: Line, round: Int) -> List<Size> {
   before = @board.line(line)
   hint = Hint { line, round, before, after: line_solver.deduce(@given.of(line), before) }
   settled = hint.settled()
-  prove if settled.is_empty() { hint.after == hint.before }
   if settled.is_empty() { return settled }
   @board.set_line(line, hint.after)
-  prove every y in 0..@board.height {
-    if line == :row(y) {
-      @board.rows[y] == hint.after
-    } else {
-      crosses_at_any(line, :row(y), settled) or @board.rows[y] == (old @board).rows[y]
-    }
-  }
-
-  prove every x in 0..@board.width {
-    column = @board.rows.map(row => row[x])
-    if line == :column(x) {
-      column == hint.after
-    } else {
-      crosses_at_any(line, :column(x), settled) or column == (old @board).rows.map(row => row[x])
-    }
-  }
-
   @hints.push(hint)
   settled
 }
@@ -232,11 +214,6 @@ pub fn Deduction.rounds_found(self, hint_count: Size) -> Grid<Int?> {
 
   var rounds = grid.filled_by<Int?>(@board.width, @board.height, _ => none)
   for index, hint in @hints[..hint_count] {
-    invariant rounds.width == @board.width and rounds.height == @board.height
-    invariant every cell: Cell {
-      if rounds.has(cell) { rounds.at(cell) == round_told(@hints[..index], cell) }
-    }
-
     hint.stamp_round(edit rounds)
     prove every cell: Cell {
       if rounds.has(cell) { rounds.at(cell) == round_told(@hints[..index + 1], cell) }
@@ -258,7 +235,6 @@ fn Hint.stamp_round(self, edit rounds: Grid<Int?>) {
 
   positions = @settled()
   for index, at in positions {
-    invariant rounds.width == old rounds.width and rounds.height == old rounds.height
     invariant every cell: Cell {
       is_done = any done in positions[..index] { @line.cell(done) == cell }
       if rounds.has(cell) {

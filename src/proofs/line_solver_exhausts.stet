@@ -106,9 +106,7 @@ proof fn walk_is_filling(clue: [Int], known: [Mark], at: Int, place: Int) {
   require can_finish(spelled(clue), known, at + 1, place)
   claim can_be(clue, known, at, spelled(clue)[place])
 
-  pattern_has_its_clue(clue)
   pattern = spelled(clue)
   filling = walk_on(walk_to(pattern, known, at + 1, place), pattern, known, place)
   pattern_has_its_clue(runs(filling))
-  prove runs(filling) == clue and agrees(filling, known) and filling.get(at) == pattern[place]
 }

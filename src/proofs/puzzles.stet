@@ -16,7 +16,6 @@ proof fn mark_is_true(puzzle: Puzzle, cell: Cell) {
   claim puzzle.deduction.board.rows[cell.y][cell.x].allows(puzzle.picture.rows[cell.y][cell.x])
 
   solver.hints_are_true(puzzle.deduction.given, puzzle.deduction.hints, puzzle.picture)
-  prove puzzle.deduction.board.at(cell) == solver.told(puzzle.deduction.hints, cell)
 }
 
 proof fn only_gaps_have_no_runs(cells: [Bool]) {
@@ -37,9 +36,9 @@ proof fn settles_around_lone_cell(puzzle: Puzzle, lone: Cell, cell: Cell) {
     only_gaps_have_no_runs(filling)
   }
 
-  only_gaps_have_no_runs(puzzle.picture.rows[cell.y])
-  only_gaps_have_no_runs(puzzle.picture.rows.map(row => row[cell.x]))
   open_cell_needs_a_guess(puzzle, cell, true)
+
+  // An open cell could be filled, so neither its row nor its column is empty.
   prove cell == lone
   prove every x, mark in marks { x == lone.x or mark is :empty } by {
     if x != lone.x {

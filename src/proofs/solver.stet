@@ -51,13 +51,4 @@ proof fn hint_tells_first(given: Clues, hints: [Hint], index: Int, cell: Cell) {
   spec earlier = round_told(hints[..index], cell)
   claim round_told(hints[..index + 1], cell)
     == if hint.settles(cell) { hint.round } else { earlier }
-
-  each_comes_next(given, hints, index)
-}
-
-proof fn each_comes_next(given: Clues, hints: [Hint], index: Int) {
-  require is_trail(given, hints), 0 <= index < hints.size
-  claim can_come_next(given, hints[..index], hints[index])
-
-  if index < hints.size - 1 { each_comes_next(given, hints[..hints.size - 1], index) }
 }

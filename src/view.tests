@@ -20,6 +20,12 @@ test "the clues and the open cells follow each stroke" {
   expect screen_after(edit app, "j k").contains("2 ████ 2")
 }
 
+test "the clues of the cursor's row and column are highlighted" {
+  var app = app_with("#.# .#. .##")
+  runs = frame_after(edit app, "l").runs().flat_map(row => row.filter(run => run.style.reverse))
+  expect runs.map(run => copy run.text.trim()) == ["1 1", "READY", "2"]
+}
+
 test "a cell's color says in which round it's found" {
   var app = app_with("##. .## ..#")
   runs = frame_after(edit app, "").runs()[2]

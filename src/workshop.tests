@@ -55,6 +55,15 @@ test "the suggestions are visited best first, and then from the top again" {
   }
 }
 
+test "the search starts at the last stroke, even one that's undone or redone" {
+  var shop = Workshop(drawn("#.. .#. ..#"))
+  for direction in [Direction.right, :down] { shop.move(direction) }
+  shop.toggle()
+  expect shop.search.waiting.last() == shop.cursor
+  expect shop.undo() and shop.search.waiting.last() == shop.cursor
+  expect shop.redo() and shop.search.waiting.last() == shop.cursor
+}
+
 type Action = move(Direction) | drag(Direction) | move_edge(Direction) | toggle | think | visit
 
 test "undo goes back through every drawing, and redo returns" (

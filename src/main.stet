@@ -38,7 +38,8 @@ fn run_on_screen(edit app: App) -> ui.Ending {
 }
 
 fn main() -> u8 {
-  // However the setter leaves the screen, the drawing is then saved or printed.
+  // However the setter leaves the screen, a save then works or something is printed. That it's the
+  // latest drawing is only tested.
   claim after run_on_screen returned _ { storage.Folder.save returned _ or Console.print called }
   claim never uses files except [files.read, storage.Folder.save, storage.Folder.export]
 

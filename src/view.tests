@@ -167,6 +167,12 @@ test "nor does a long search" {
   expect pictures.parse(saved()) == app.shop.puzzle.picture
 }
 
+test "a stroke is saved before Ctrl-Z suspends the program" {
+  var app = app_with(".."), session = ui.Session.new((80, 24))
+  _ = screen_in_time(edit app, edit session, " \x1a", 0ms)
+  expect saved() == "#.\n"
+}
+
 test "a warning stays until a save works, which needs no further stroke" {
   var app = app_with(".."), session = ui.Session.new((80, 24))
   Fs.free_bytes = 0

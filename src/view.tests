@@ -1,5 +1,6 @@
 import io
 import system { FakeDisk }
+import tasks
 import ./model
 import ./pictures { Picture }
 import ./puzzles { Puzzle }
@@ -172,6 +173,40 @@ test "a stroke is saved before Ctrl-Z suspends the program" {
   _ = screen_in_time(edit app, edit session, " \x1a", 0ms)
   expect saved() == "#.\n"
 }
+
+// A slow key takes until the next one comes, so the screen's timers don't run in that time.
+type Step = key(u8) | slow_key(u8) | pause | suspend
+
+test "however the keys come, none is handled while an old change is unsaved" (steps: [Step; 24]) {
+  var app = app_with("... ..."), session = ui.Session.new((80, 24))
+  var unsaved_for = 0ms
+  keys = "  ]lLJ[urt?".char_list()
+  for step in steps {
+    before = copy app.shop.puzzle.picture
+    match step {
+      :key(choice) | :slow_key(choice) => {
+        _ = screen_in_time(edit app, edit session, "{keys[choice % keys.size]}", 0ms)
+        if unsaved_for >= 250ms { expect on_disk() == before }
+      }
+      :pause => {
+        _ = screen_in_time(edit app, edit session, "", 250ms)
+        expect on_disk() == before
+      }
+      :suspend => {
+        _ = screen_in_time(edit app, edit session, "\x1a", 0ms)
+        expect on_disk() == before
+      }
+    }
+
+    if on_disk() == before or on_disk() == app.shop.puzzle.picture { unsaved_for = 0ms }
+    if step is :slow_key(_) {
+      _ = tasks.sleep(125ms)
+      unsaved_for += 125ms
+    }
+  }
+}
+
+fn on_disk() -> Picture { app_with("... ...").shop.puzzle.picture }
 
 test "a warning stays until a save works, which needs no further stroke" {
   var app = app_with(".."), session = ui.Session.new((80, 24))

@@ -18,7 +18,9 @@
 ## Other rules
 - `--width` and `--height` only size a new drawing, and are 15 by default. A saved one keeps its size.
 - Nothing is written until the drawing changes or is exported. A change is saved within about a
-  quarter of a second, and again on the way out, even after Ctrl-C or SIGTERM.
+  quarter of a second of being solved, even if more keys are waiting. It's also saved before Ctrl-Z
+  suspends the program, and on the way out, even after Ctrl-C or SIGTERM.
+- SIGTERM or closing the terminal drops any keys that the program hasn't reached yet.
 - A `drawing.txt` that isn't a drawing, or that another program changes during a session, is never
   overwritten.
 - If the drawing can't be saved, a warning stays on the screen until a save works, even after an

@@ -1,4 +1,5 @@
 // What the screen shows, and what each key does.
+import tasks
 import extra/term_ui as ui
 import extra/tui { Frame, Key }
 import ./canvas
@@ -21,13 +22,20 @@ pub data App {
   is_help_open: Bool = false,
   notice: Text = "",
   save_warning: Text = "",
+  // From this time on, any change is saved before another key is handled.
+  save_due: MonotonicTime = MonotonicTime.distant_past(),
 }
 
 // This runs again after every key or timer, so the state only changes inside a handler.
 pub fn show(edit app: App) {
-  // A notice stays until the next key.
-  ui.intercept_keys(_ => {
-    app.notice.clear()
+  ui.intercept_keys(event => {
+    // Keys can come faster than they're solved. After a signal, drop them to leave time to save.
+    if not tasks.yield_now() { return true }
+
+    // Timers don't run while keys are waiting, or while Ctrl-Z has suspended the program.
+    if Clock.monotonic() >= app.save_due or event is :key(:char('z'), :ctrl) { save(edit app) }
+
+    app.notice.clear()  // A notice stays until the next key.
     false
   })
 
@@ -68,12 +76,14 @@ fn grid_and_sidebar(app: App) {
 // After a failure, drawing goes on under a warning, and the save is tried again.
 fn autosave(edit app: App) {
   if not app.folder.needs_save(app.shop.puzzle.picture) { return }
-  if ui.every("save", save_interval) {
-    app.save_warning.clear()
-    app.folder.save(app.shop.puzzle.picture) catch e { app.save_warning = "Not saved: {e}" }
-  }
-
+  if ui.every("save", save_interval) { save(edit app) }
   if not app.save_warning.is_empty() { ui.text(app.save_warning, style: ui.theme().error) }
+}
+
+fn save(edit app: App) {
+  app.save_warning.clear()
+  app.folder.save(app.shop.puzzle.picture) catch e { app.save_warning = "Not saved: {e}" }
+  app.save_due = Clock.monotonic() + save_interval
 }
 
 // Returns what to tell the setter.

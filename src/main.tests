@@ -1,6 +1,7 @@
 // These tests run the real main on a fake terminal. Time is simulated, so waiting takes no time.
 import sockets { FakeSignals }
 import system { FakeDisk, FakeEnv, FakeLog, FakeStdin, FakeStdout }
+import tasks
 import unix { FakeTerminal }
 
 with Env = FakeEnv { vars: Map(), arguments: ["cat", "--width", "3", "--height", "2"] },
@@ -72,6 +73,36 @@ test "a drawing that can't be saved gets a warning, and is printed at the end" {
   Stdin.after(2s, "q")
   expect main() == 1
   expect Stdout.out.contains("Not saved") and Stdout.out.ends_with("#..\n...\n")
+}
+
+// What another program can do to drawing.txt.
+type Meddling = replace | remove
+
+fn meddle_after(time: Duration, meddling: Meddling) {
+  _ = tasks.sleep(time)
+  match meddling {
+    :replace => {
+      io.make_folders("cat")
+      io.save("cat/drawing.txt", "#\n")
+    }
+    :remove => io.remove("cat/drawing.txt")
+  }
+}
+
+test "a drawing whose file is replaced after the last stroke is printed at the end" {
+  run_as_written()
+  Stdin.after(1s, " ")
+  Stdin.after(3s, "q")
+  (code, _) = tasks.all(() => main(), () => meddle_after(2s, :replace))
+  expect code == 1 and Stdout.out.ends_with("#..\n...\n") and saved() == "#\n"
+}
+
+test "a drawing whose file is removed after the last stroke is saved again" {
+  run_as_written()
+  Stdin.after(1s, " ")
+  Stdin.after(3s, "q")
+  (code, _) = tasks.all(() => main(), () => meddle_after(2s, :remove))
+  expect code == 0 and saved() == "#..\n...\n"
 }
 
 test "a size of 0 is refused" {

@@ -105,6 +105,37 @@ test "a drawing whose file is removed after the last stroke is saved again" {
   expect code == 0 and saved() == "#..\n...\n"
 }
 
+type Happening = stroke | meddling(Meddling)
+
+test "whatever else touches the file, what was drawn ends up in it or is printed" (
+  happenings: List<Happening>,
+) {
+  run_as_written()
+  steps = happenings.first_items(8)
+  for index, step in steps {
+    if step is :stroke { Stdin.after(1s * (index + 1), " ") }
+  }
+
+  Stdin.after(10s, "q")
+  (code, _) = tasks.all(
+    () => main(),
+    () => for step in steps {
+      if step is :meddling(meddling) { meddle_after(1s, meddling) } else { _ = tasks.sleep(1s) }
+    },
+  )
+
+  stroke_count = steps.count(step => step is :stroke)
+  drawing = if stroke_count % 2 == 1 { "#..\n...\n" } else { "...\n...\n" }
+  if steps.last_where(step => step is :meddling(_)) is some(:meddling(:replace)) {
+    expect saved() == "#\n"
+    expect if stroke_count == 0 { code == 0 } else { code == 1 and Stdout.out.ends_with(drawing) }
+  } else if stroke_count == 0 {
+    expect code == 0 and not io.exists("cat/drawing.txt")
+  } else {
+    expect code == 0 and saved() == drawing
+  }
+}
+
 test "a size of 0 is refused" {
   Env.arguments = ["cat", "--width", "0"]
   expect main() == 2

@@ -22,7 +22,8 @@
   suspends the program, and on the way out, even after Ctrl-C or SIGTERM.
 - SIGTERM or closing the terminal drops any keys that the program hasn't reached yet.
 - A `drawing.txt` that isn't a drawing, or that another program changes during a session, is never
-  overwritten.
+  overwritten. Such a change is noticed at the next stroke, and it counts as a failed save. A file
+  that's been removed is written again. A session that has saved anything also checks on the way out.
 - If the drawing can't be saved, a warning stays on the screen until a save works, even after an
   undo. If it still can't at the end, it's printed, and the exit code is 1.
 - An export replaces `puzzle.txt`. Later strokes don't change that file until the next export.

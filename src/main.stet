@@ -40,7 +40,10 @@ fn run_on_screen(edit app: App) -> ui.Ending {
 fn main() -> u8 {
   // However the setter leaves the screen, a save then works or something is printed. That it's the
   // latest drawing is only tested.
-  claim after run_on_screen returned _ { storage.Folder.save returned _ or Console.print called }
+  claim after run_on_screen returned _ {
+    storage.Folder.save_on_exit returned _ or Console.print called
+  }
+
   claim never uses files except [files.read, storage.Folder.save, storage.Folder.export]
 
   options = cli.read<Options>("nonogram") catch e { return cli.report(e) }
@@ -54,7 +57,7 @@ fn main() -> u8 {
     return io.report(1, "nonogram: can't use the terminal: {e}")
   }
 
-  app.folder.save(app.shop.puzzle.picture) catch e {
+  app.folder.save_on_exit(app.shop.puzzle.picture) catch e {
     Console.print(pictures.to_text(app.shop.puzzle.picture).trim_end())
     return io.report(1, "nonogram: can't save the drawing, so it's printed above: {e}")
   }

@@ -15,6 +15,7 @@ pub type Folder {
   // What this session has read from the file or may have written there. Anything else in it is
   // somebody else's work.
   own_contents: List<List<u8>>,
+  has_written: Bool = false,
 }
 
 pub type StorageError = unreadable(pictures.ParseError) | changed_elsewhere
@@ -75,6 +76,21 @@ pub fn Folder.save(edit self, picture: Picture) {
   seen.replace_if_unchanged(file, contents)
   @saved = picture
   @own_contents = [contents]
+  @has_written = true
+}
+
+// Like `save`, but looks again at a file that this session has written, since another program may
+// have replaced or removed it.
+pub fn Folder.save_on_exit(edit self, picture: Picture) {
+  claim if succeeds { Folder.save(picture: picture) returned _ }
+  claim never uses files except [file_changes.snapshot, Folder.save]
+
+  if @has_written {
+    seen = file_changes.snapshot("{@path}/{drawing_name}")
+    if seen.bytes != pictures.to_text(picture).into_bytes() { @saved = none }
+  }
+
+  @save(picture)
 }
 
 // The clues and the hints go in one file, so that they're always for the same drawing.

@@ -87,3 +87,16 @@ test "it says so if no single change helps" {
   var app = app_with("#..#.. .#..#. ..#..# #..#.. .#..#. ..#..#")
   expect sidebar_of(frame_after_search(edit app))[2] == "No single change nearby helps."
 }
+
+fn lines_on_screen(edit app: App, rows: Int) -> List<Text> {
+  var session = ui.Session.new((80, rows))
+  screens.sidebar_lines(session.render((edit provider) => with ui.View = edit provider {
+    view.show(edit app)
+  }))
+}
+
+test "a clue that's cut short doesn't lose a digit" {
+  var app = app_with("{"#.".repeat(7)}{"#".repeat(13)}{".#".repeat(20)}")
+  lines = lines_on_screen(edit app, 11)
+  expect lines.first_where(line => line.starts_with("Row 1")) == "Row 1: 1 1 1 1 1 1 1 13…"
+}

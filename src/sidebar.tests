@@ -1,3 +1,4 @@
+import random
 import system { FakeDisk }
 import ./model
 import ./samples { Sample, slow_to_solve }
@@ -99,4 +100,16 @@ test "a clue that's cut short doesn't lose a digit" {
   var app = app_with("{"#.".repeat(7)}{"#".repeat(13)}{".#".repeat(20)}")
   lines = lines_on_screen(edit app, 11)
   expect lines.first_where(line => line.starts_with("Row 1")) == "Row 1: 1 1 1 1 1 1 1 13…"
+}
+
+fn without_ellipsis(line: Str) -> Text { copy line.trim_suffix("…").trim_end() }
+
+test "a short screen leaves out whole lines of the sidebar, and never part of one" (seed: u64) {
+  var rng = random.new(seed)
+  var app = app_for(grid.filled_by(150, 2, _ => rng.below(10) < 9))
+  _ = frame_after(edit app, each("", "t"))
+  whole = lines_on_screen(edit app, 100).map(line => without_ellipsis(line))
+  for rows in 6..20 {
+    for line in lines_on_screen(edit app, rows) { expect whole.has(without_ellipsis(line)) }
+  }
 }

@@ -10,6 +10,17 @@ import ./workshop { Workshop }
 
 const muted = Style { dim: true }
 
+// This includes the border and a column of padding on each side.
+pub const width = 28
+
+// Wraps text so that its last column stays blank. If the sidebar is too short for all of the text,
+// an ellipsis goes there, and would otherwise turn 13 into "1…".
+pub fn paragraph(runs: [Run]) {
+  var rows = tui.wrap(runs, width - 5)
+  for edit row in rows { tui.trim_row_end(edit row) }
+  ui.styled_text(rows.join([Run { text: "\n" }]))
+}
+
 pub fn show(shop: Workshop) {
   verdict(shop.puzzle)
   legend()
@@ -57,7 +68,7 @@ fn legend() {
 }
 
 fn full_clue(puzzle: Puzzle, line: Line) {
-  ui.text("{line.title()}: {clues.numbers(puzzle.given().of(line)).join(" ")}")
+  paragraph([Run { text: "{line.title()}: {clues.numbers(puzzle.given().of(line)).join(" ")}" }])
 }
 
 fn suggestions(search: Search) {
@@ -78,7 +89,7 @@ fn suggestions(search: Search) {
       look = looks.of_fix(is_filled, index + 1)
       action = if is_filled { "clear" } else { "fill" }
       outcome = if fix.makes_ready() { "ready" } else { "{fix.open_count} open" }
-      ui.styled_text([
+      paragraph([
         Run { text: look.glyph, style: look.style },
         Run { text: " {action} {fix.cell.y + 1},{fix.cell.x + 1}: {outcome}" },
       ])

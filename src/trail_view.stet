@@ -1,10 +1,11 @@
 // Shows the hints one at a time, as a tester would meet them.
 import extra/term_ui as ui
-import extra/tui { Frame, Style }
+import extra/tui { Frame, Run, Style }
 import ./canvas
 import ./looks
 import ./puzzles { Puzzle }
 import ./sheet
+import ./sidebar
 
 // Paints what's known once the hint at `index` has been given.
 pub fn draw(edit frame: Frame, puzzle: Puzzle, index: Size) {
@@ -22,14 +23,15 @@ pub fn draw(edit frame: Frame, puzzle: Puzzle, index: Size) {
   })
 }
 
-pub fn sidebar(puzzle: Puzzle, index: Size) {
+// Fills the sidebar.
+pub fn describe(puzzle: Puzzle, index: Size) {
   hints = puzzle.deduction.hints
   ui.column(() => {
     ui.label(" HINT {index + 1} OF {hints.size} ", style: Style { bold: true, reverse: true })
     ui.label("Round {hints[index].round}")
   })
 
-  ui.text(sheet.hint_text(puzzle.given(), hints[index]))
+  sidebar.paragraph([Run { text: sheet.hint_text(puzzle.given(), hints[index]) }])
   if index == hints.size - 1 {
     ui.text(if puzzle.deduction.is_complete() { "Solved." } else { "The rest needs a guess." })
   }

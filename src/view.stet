@@ -10,7 +10,6 @@ import ./storage { Folder }
 import ./trail_view
 import ./workshop { Direction, Workshop }
 
-const sidebar_width = 27
 const search_pause = 5ms
 const save_interval = 250ms
 
@@ -63,11 +62,11 @@ fn grid_and_sidebar(app: App) {
   title = "{app.shop.puzzle.picture.width} × {app.shop.puzzle.picture.height}"
   ui.panel(
     title,
-    width: :fixed(sidebar_width),
+    width: :fixed(sidebar.width),
     gap: 1,
     padding: (1, 0),
     () => match app.shown_hint {
-      some(index) => trail_view.sidebar(app.shop.puzzle, index)
+      some(index) => trail_view.describe(app.shop.puzzle, index)
       none => sidebar.show(app.shop)
     },
   )

@@ -70,7 +70,7 @@ fn expect_cells_match_model(frame: Frame, shop: Workshop) {
 fn expect_clues_match_model(frame: Frame, picture: Picture) {
   lines = frame.text().lines()[1..23].map(line => line.char_list())
   for y, row in picture.rows {
-    beside = lines[y][2 + 2 * picture.width..80 - sidebar_width]
+    beside = lines[y][2 + 2 * picture.width..80 - sidebar.width]
     expect beside.map(char => "{char}").join("").trim() == screens.clue_text(row)
   }
 

@@ -1,3 +1,4 @@
+import colors { ColorSupport }
 import io
 import system { FakeDisk }
 import tasks
@@ -44,6 +45,18 @@ test "the legend gives each color the rounds that have it" {
     ("█5-7", screens.color_of_round(5)),
     ("█8+", screens.color_of_round(8)),
   ]
+}
+
+test "on any terminal with colors, no two in the legend are alike" {
+  var app = app_with("#")
+  runs = frame_after(edit app, "").runs()[5..7].flat_map(row => copy row)
+  swatches = runs.filter(run => run.text.starts_with("█") or run.text.starts_with("▒"))
+  palette = each(ColorSupport.ansi16, :ansi256, :true_color)
+  painted = swatches.map(run => {
+    tui.format_runs([tui.Run { text: "█", style: tui.Style { color: run.style.color } }], palette)
+  })
+
+  expect swatches.size == 6 and Set.of(painted).size == 6
 }
 
 fn expect_cells_match_model(frame: Frame, shop: Workshop) {

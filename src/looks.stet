@@ -3,12 +3,13 @@ import extra/tui { Color, Style }
 import ./canvas { Look }
 
 // The bands are fixed, so that a color means the same from one stroke or puzzle to the next.
+// These stay different on a terminal with 16 colors, which shows the nearest that it has.
 pub table Band | first_round: Int | title: Str | color: Color {
-  first        | 1                | "1"        | :numbered(33)
+  first        | 1                | "1"        | :numbered(27)
   second       | 2                | "2"        | :numbered(44)
   middle       | 3                | "3-4"      | :numbered(41)
   late         | 5                | "5-7"      | :numbered(184)
-  very_late    | 8                | "8+"       | :numbered(208)
+  very_late    | 8                | "8+"       | :numbered(130)
 }
 
 pub const guess_style = Style { color: :red, bold: true }

@@ -45,11 +45,11 @@ pub fn cell_looks(frame: Frame, picture: Picture) -> List<List<Look>> {
 
 // The legend that README.md describes, from blue to orange.
 pub table color_of_round(round: Int) -> Color {
-  1     => :numbered(33)
+  1     => :numbered(27)
   2     => :numbered(44)
   3..=4 => :numbered(41)
   5..=7 => :numbered(184)
-  else  => :numbered(208)
+  else  => :numbered(130)
 }
 
 pub fn found_look(is_filled: Bool, round: Int) -> Look {

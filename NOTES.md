@@ -5,6 +5,16 @@
   share a draft, but the file says "NOT READY" at the top, and its hints stop where deduction does.
 - **Is a blank drawing ready?** Deduction settles all of it, but it's no puzzle, so it isn't.
 - **What is "nearby"?** A cell that deduction leaves open, or one of the eight around such a cell.
+- **Should a drawing that can't be saved go to a second file?** It's only printed at the end, so it's
+  lost if the terminal is closed, or if it has scrolled away. That includes one whose `drawing.txt`
+  another program has replaced, where there's no warning until the next stroke.
+- **Is there a largest size?** The spec gives none, so `--width 99999999` runs out of memory at the
+  start, even for a saved drawing. A stroke that takes over five seconds to solve can outlast SIGTERM
+  or a closed terminal, and is then lost.
+- **May `drawing.txt` be a link?** The folder may. A link to another file in the folder opens, but
+  every save fails with a warning, and one that leads outside is refused at the start.
+- **May column clues touch on the screen?** Cells are two characters wide, so 2 beside 10 reads `210`,
+  and only the dimming of every other column tells them apart. Wider cells would fit fewer of them.
 
 ## Rules that must always hold
 1. The clues always match my drawing exactly.
@@ -22,12 +32,13 @@
   suspends the program, and on the way out, even after Ctrl-C or SIGTERM.
 - SIGTERM or closing the terminal drops any keys that the program hasn't reached yet.
 - A `drawing.txt` that isn't a drawing, or that another program changes during a session, is never
-  overwritten. Such a change is noticed at the next stroke, and it counts as a failed save. A file
-  that's been removed is written again. A session that has saved anything also checks on the way out.
+  overwritten. Such a change makes the next stroke's save fail, and a file that's been removed is
+  written again. A session that has saved anything also looks for both on the way out.
 - If the drawing can't be saved, a warning stays on the screen until a save works, even after an
-  undo. If it still can't at the end, it's printed, and the exit code is 1.
+  undo. If it still can't at the end, it's printed, and the exit code is 1, or that of the signal.
 - An export replaces `puzzle.txt`. Later strokes don't change that file until the next export.
 - Resizing moves the right or the bottom edge, and can be undone. Undo doesn't outlast the session.
-- Changes are tried outward from where the cursor was at the last stroke, and of two that help as
-  much, the closer ranks first. The list can change until the search ends.
+- Undo puts the cursor on the stroke that it undoes. Redo puts it back where it was before that undo.
+- Changes are tried outward from where the cursor was after the last stroke, undo or redo. Of two
+  that help as much, the closer ranks first. The list can change until the search ends.
 - An empty line's clue is shown as 0. Rows and columns count from 1, at the top left.

@@ -28,8 +28,11 @@ pub data App {
 // This runs again after every key or timer, so the state only changes inside a handler.
 pub fn show(edit app: App) {
   ui.intercept_keys(event => {
-    // Keys can come faster than they're solved. After a signal, drop them to leave time to save.
-    if not tasks.yield_now() { return true }
+    // Keys can come faster than they're solved. After a signal, stop at once to leave time to save.
+    if not tasks.yield_now() {
+      ui.quit()
+      return true
+    }
 
     // Timers don't run while keys are waiting, or while Ctrl-Z has suspended the program.
     if Clock.monotonic() >= app.save_due or event is :key(:char('z'), :ctrl) { save(edit app) }

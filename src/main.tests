@@ -81,10 +81,7 @@ type Meddling = replace | remove
 fn meddle_after(time: Duration, meddling: Meddling) {
   _ = tasks.sleep(time)
   match meddling {
-    :replace => {
-      io.make_folders("cat")
-      io.save("cat/drawing.txt", "#\n")
-    }
+    :replace => put_file("drawing.txt", "##\n##\n")
     :remove => io.remove("cat/drawing.txt")
   }
 }
@@ -94,7 +91,7 @@ test "a drawing whose file is replaced after the last stroke is printed at the e
   Stdin.after(1s, " ")
   Stdin.after(3s, "q")
   (code, _) = tasks.all(() => main(), () => meddle_after(2s, :replace))
-  expect code == 1 and Stdout.out.ends_with("#..\n...\n") and saved() == "#\n"
+  expect code == 1 and Stdout.out.ends_with("#..\n...\n") and saved() == "##\n##\n"
 }
 
 test "a drawing whose file is removed after the last stroke is saved again" {
@@ -103,6 +100,29 @@ test "a drawing whose file is removed after the last stroke is saved again" {
   Stdin.after(3s, "q")
   (code, _) = tasks.all(() => main(), () => meddle_after(2s, :remove))
   expect code == 0 and saved() == "#..\n...\n"
+}
+
+const small_drawing = "...\n...\n...\n"
+
+fn put_file(name: Str, text: Str) {
+  io.make_folders("cat")
+  io.save("cat/{name}", text)
+}
+
+// Returns each file in the puzzle's folder, as in "drawing.txt #../...".
+fn folder_contents() -> List<Text> {
+  if not io.exists("cat") { return [] }
+  io.list_names("cat").map(name => "{name} {io.read_text("cat/{name}").lines().join("/")}")
+}
+
+test "a drawing whose file was replaced is rescued when the terminal closes" {
+  run_as_written()
+  put_file("drawing.txt", small_drawing)
+  Stdin.after(1s, " ")
+  Signals.after(3s, :hup)
+  _ = tasks.all(() => main(), () => meddle_after(2s, :replace))
+  expect folder_contents() == ["drawing.txt ##/##", "rescued-1.txt #../.../..."]
+  expect Signals.exit_signal == :hup
 }
 
 type Happening = stroke | meddling(Meddling)
@@ -127,7 +147,7 @@ test "whatever else touches the file, what was drawn ends up in it or is printed
   stroke_count = steps.count(step => step is :stroke)
   drawing = if stroke_count % 2 == 1 { "#..\n...\n" } else { "...\n...\n" }
   if steps.last_where(step => step is :meddling(_)) is some(:meddling(:replace)) {
-    expect saved() == "#\n"
+    expect saved() == "##\n##\n"
     expect if stroke_count == 0 { code == 0 } else { code == 1 and Stdout.out.ends_with(drawing) }
   } else if stroke_count == 0 {
     expect code == 0 and not io.exists("cat/drawing.txt")

@@ -2,7 +2,7 @@
 import sockets { FakeSignals }
 import system { FakeDisk, FakeEnv, FakeLog, FakeStdin, FakeStdout }
 import tasks
-import unix { FakeTerminal }
+import unix { FakeTerminal, SignalKind }
 
 with Env = FakeEnv { vars: Map(), arguments: ["cat", "--width", "3", "--height", "2"] },
   Fs, Disk, FileInfo, FileControl = FakeDisk.new(),
@@ -125,34 +125,64 @@ test "a drawing whose file was replaced is rescued when the terminal closes" {
   expect Signals.exit_signal == :hup
 }
 
+// What main returns if the drawing is saved, and the signal that then ends the program.
+table Leaving     | code: u8 | signal: SignalKind? {
+  quit            | 0        | none
+  ctrl_c          | 130      | none
+  sigterm         | 130      | :term
+  closed_terminal | 130      | :hup
+  failed_terminal | 130      | none
+}
+
+fn leave(leaving: Leaving) {
+  match leaving {
+    :quit => Stdin.after(1s, "q")
+    :ctrl_c => Stdin.after(1s, "\x03")
+    :sigterm => Signals.after(1s, :term)
+    :closed_terminal => Signals.after(1s, :hup)
+    :failed_terminal => {
+      Stdin.after(1s, "h")  // This ends the read that's waiting, and the next one fails.
+      Stdin.read.answer_next(:failed(:other))
+    }
+  }
+}
+
+fn last_line() -> Text { Log.lines.last() else "" }
+
 type Happening = stroke | meddling(Meddling)
 
-test "whatever else touches the file, what was drawn ends up in it or is printed" (
+test "whatever touches the file, and however the session ends, what was drawn is in a file" (
   happenings: List<Happening>,
+  leaving: Leaving,
 ) {
   run_as_written()
   steps = happenings.first_items(8)
-  for index, step in steps {
-    if step is :stroke { Stdin.after(1s * (index + 1), " ") }
-  }
-
-  Stdin.after(10s, "q")
   (code, _) = tasks.all(
     () => main(),
-    () => for step in steps {
-      if step is :meddling(meddling) { meddle_after(1s, meddling) } else { _ = tasks.sleep(1s) }
+    () => {
+      for step in steps {
+        if step is :stroke { Stdin.after(500ms, " ") }
+        if step is :meddling(meddling) { meddle_after(1s, meddling) } else { _ = tasks.sleep(1s) }
+      }
+
+      leave(leaving)
     },
   )
 
   stroke_count = steps.count(step => step is :stroke)
-  drawing = if stroke_count % 2 == 1 { "#..\n...\n" } else { "...\n...\n" }
-  if steps.last_where(step => step is :meddling(_)) is some(:meddling(:replace)) {
-    expect saved() == "##\n##\n"
-    expect if stroke_count == 0 { code == 0 } else { code == 1 and Stdout.out.ends_with(drawing) }
-  } else if stroke_count == 0 {
-    expect code == 0 and not io.exists("cat/drawing.txt")
+  drawing = if stroke_count % 2 == 1 { "#../..." } else { ".../..." }
+  is_replaced = steps.last_where(step => step is :meddling(_)) is some(:meddling(:replace))
+  expect Signals.exit_signal == leaving.signal
+  if stroke_count == 0 {
+    expect folder_contents().join("") == if is_replaced { "drawing.txt ##/##" } else { "" }
+    expect code == leaving.code and Log.lines.is_empty()
+  } else if is_replaced {
+    expect folder_contents() == ["drawing.txt ##/##", "rescued-1.txt {drawing}"]
+    expect code == 1 and Stdout.out.ends_with("{drawing.replace("/", "\n")}\n")
+    expect last_line().contains("rescued-1.txt")
   } else {
-    expect code == 0 and saved() == drawing
+    expect folder_contents() == ["drawing.txt {drawing}"]
+    expect code == leaving.code and Log.lines.is_empty()
   }
 }
 

@@ -5,9 +5,6 @@
   share a draft, but the file says "NOT READY" at the top, and its hints stop where deduction does.
 - **Is a blank drawing ready?** Deduction settles all of it, but it's no puzzle, so it isn't.
 - **What is "nearby"?** A cell that deduction leaves open, or one of the eight around such a cell.
-- **Should a drawing that can't be saved go to a second file?** It's only printed at the end, so it's
-  lost if the terminal is closed, or if it has scrolled away. That includes one whose `drawing.txt`
-  another program has replaced, where there's no warning until the next stroke.
 - **Is there a largest size?** The spec gives none, so `--width 99999999` runs out of memory at the
   start, even for a saved drawing. A stroke that takes over five seconds to solve can outlast SIGTERM
   or a closed terminal, and is then lost.
@@ -24,6 +21,9 @@
 4. I'm never told that a cell needs a guess when some line would settle it.
 5. A suggested change does just what it says.
 6. I never lose my drawing: every stroke can be undone, and is saved or I'm told that it wasn't.
+7. When I leave a drawing of up to 300 by 300 that I've changed, it's in `drawing.txt` or a rescue
+   file, so long as the folder can be written.
+8. Neither a save nor a rescue overwrites anyone else's work.
 
 ## Other rules
 - `--width` and `--height` only size a new drawing, and are 15 by default. A saved one keeps its size.
@@ -35,7 +35,9 @@
   overwritten. Such a change makes the next stroke's save fail, and a file that's been removed is
   written again. A session that has saved anything also looks for both on the way out.
 - If the drawing can't be saved, a warning stays on the screen until a save works, even after an
-  undo. If it still can't at the end, it's printed, and the exit code is 1, or that of the signal.
+  undo. If it still can't at the end, it's rescued and printed, and the exit code is 1, or that of
+  the signal. The last line names the rescue file, or says that none could be written.
+- A session whose last save works, or that only looked, writes no rescue file.
 - An export replaces `puzzle.txt`. Later strokes don't change that file until the next export.
 - Resizing moves the right or the bottom edge, and can be undone. Undo doesn't outlast the session.
 - Undo puts the cursor on the stroke that it undoes. Redo puts it back where it was before that undo.

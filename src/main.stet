@@ -7,8 +7,8 @@ import screen_io { ScreenIo }
 import terminal
 import extra/term_ui as ui
 import ./grid { Side }
-import ./pictures
-import ./storage
+import ./pictures { Picture }
+import ./storage { Folder }
 import ./view { App }
 import ./workshop { Workshop }
 
@@ -24,27 +24,68 @@ Options is cli.Cli { folder as "FOLDER" }
 // How long the program has to finish after a signal such as SIGTERM.
 const time_to_stop = 5s
 
-// Takes over the terminal, runs the view until it ends, and then puts the terminal back.
-fn run_on_screen(edit app: App) -> ui.Ending {
+// Saves the drawing for the last time, or else rescues it. Returns what to tell the setter if it
+// couldn't be saved.
+fn put_away(edit folder: Folder, picture: Picture) -> LogLine? {
+  // It tries a rescue just when the save has failed, and only a save that works goes unreported.
+  claim if result is none {
+    Folder.save_on_exit(picture: picture) returned _ and Folder.rescue never called
+  } else {
+    Folder.rescue(picture: picture) called
+  }
+
+  claim before Folder.rescue(_, _) { not Folder.save_on_exit returned _ }
+
+  folder.save_on_exit(picture) catch unsaved {
+    complaint: LogLine = "can't save the drawing, so it's printed above: {unsaved}"
+    name = folder.rescue(picture) catch e {
+      return "{complaint}; no rescue file could be written either: {e}"
+    }
+
+    return "{complaint}; a copy is in the puzzle's folder, as {name}"
+  }
+
+  none
+}
+
+// As `ui.run` stops, it turns off the mouse with a `write` that no signal interrupts, so a terminal
+// that takes no output would use up the time for the last save. This leaves that to `full_screen`,
+// which resets the same modes.
+type WithoutCleanup {}
+
+WithoutCleanup is ScreenIo {
+  forward size, palette, is_full_screen, hold, release, draw, read, wait_for_resize, suspend
+
+  fn write(self, _text: Str) {}
+}
+
+// Takes over the terminal, runs the view until it ends, puts the drawing away, and then puts the
+// terminal back. Returns the exit code for a drawing that was saved.
+fn run_on_screen(edit app: App, edit complaint: LogLine?) -> u8 {
   (ending, received) = terminal.full_screen(time_to_stop, screen => with ScreenIo = screen.io() {
-    ui.run(edit app, (edit draft, edit provider) => with ui.View = edit provider {
-      view.show(edit draft)
-    })
+    view_ending = with ScreenIo = WithoutCleanup {} {
+      ui.run(edit app, (edit draft, edit provider) => with ui.View = edit provider {
+        view.show(edit draft)
+      })
+    }
+
+    // This can't wait until the terminal is put back. That may hang, and after it a signal kills.
+    complaint = as_cleanup(() => put_away(edit app.folder, app.shop.puzzle.picture))
+    view_ending
   })
 
   // If a signal stopped the program, it exits by that signal once main has returned.
   if received is some(signal) { Signals.exit_with_signal(signal) }
-  ending
+  match ending {
+    :quit => 0
+    :interrupted => 130  // as a shell reports Ctrl-C
+  }
 }
 
 fn main() -> u8 {
-  // However the setter leaves the screen, a save then works or something is printed. That it's the
-  // latest drawing is only tested.
-  claim after run_on_screen returned _ {
-    storage.Folder.save_on_exit returned _ or Console.print called
-  }
-
-  claim never uses files except [files.read, storage.Folder.save, storage.Folder.export]
+  // However the view ends, the drawing is put away. That it's the latest one is only tested.
+  claim after ui.run returned _ { put_away called }
+  claim never uses files except [files.read, Folder.save, Folder.rescue, Folder.export]
 
   options = cli.read<Options>("nonogram") catch e { return cli.report(e) }
   fresh = pictures.blank(options.width, options.height)
@@ -53,17 +94,12 @@ fn main() -> u8 {
   }
 
   var app = App { shop: Workshop(picture), folder }
-  ending = run_on_screen(edit app) catch e {
-    return io.report(1, "nonogram: can't use the terminal: {e}")
+  var complaint: LogLine? = none
+  exit_code = run_on_screen(edit app, edit complaint) catch e {
+    io.report(1, "nonogram: can't use the terminal: {e}")
   }
 
-  app.folder.save_on_exit(app.shop.puzzle.picture) catch e {
-    Console.print(pictures.to_text(app.shop.puzzle.picture).trim_end())
-    return io.report(1, "nonogram: can't save the drawing, so it's printed above: {e}")
-  }
-
-  match ending {
-    :quit => 0
-    :interrupted => 130  // as a shell reports Ctrl-C
-  }
+  message = complaint else return exit_code
+  Console.print(pictures.to_text(app.shop.puzzle.picture).trim_end())
+  io.report(1, "nonogram: {message}")
 }

@@ -1,4 +1,5 @@
 // These tests run the real main on a fake terminal. Time is simulated, so waiting takes no time.
+import file_details
 import sockets { FakeSignals }
 import system { FakeDisk, FakeEnv, FakeLog, FakeStdin, FakeStdout }
 import tasks
@@ -21,6 +22,16 @@ test "q quits, and the terminal is put back" {
   Stdin.after(2s, "q")
   expect main() == 0 and Terminal.mode is :normal
   expect Stdout.out.contains("██")
+}
+
+test "the mouse and paste modes are off at the end" {
+  run_as_written()
+  Stdin.after(1s, "q")
+  expect main() == 0
+  for mode in [1000, 1002, 1006, 2004] {
+    switches = Stdout.out.utf8_lossy().split_text("\x1b[?{mode}").map(rest => rest[0])
+    expect switches[1..] == ['h', 'l']
+  }
 }
 
 test "Ctrl-C isn't a success, but the last stroke is saved" {
@@ -66,13 +77,15 @@ test "a file that isn't a drawing is left alone" {
   expect Log.lines.any(line => line.contains("line 1 has something other than # and ."))
 }
 
-test "a drawing that can't be saved gets a warning, and is printed at the end" {
+test "on a full disk there's a warning, and then the drawing is printed but not rescued" {
   run_as_written()
+  put_file("drawing.txt", small_drawing)
   Fs.free_bytes = 0
   Stdin.after(1s, " ")
   Stdin.after(2s, "q")
-  expect main() == 1
-  expect Stdout.out.contains("Not saved") and Stdout.out.ends_with("#..\n...\n")
+  expect main() == 1 and folder_contents() == ["drawing.txt .../.../..."]
+  expect Stdout.out.contains("Not saved") and Stdout.out.ends_with("#..\n...\n...\n")
+  expect last_line().contains("no rescue file could be written")
 }
 
 // What another program can do to drawing.txt.
@@ -99,7 +112,7 @@ test "a drawing whose file is removed after the last stroke is saved again" {
   Stdin.after(1s, " ")
   Stdin.after(3s, "q")
   (code, _) = tasks.all(() => main(), () => meddle_after(2s, :remove))
-  expect code == 0 and saved() == "#..\n...\n"
+  expect code == 0 and saved() == "#..\n...\n" and io.list_names("cat") == ["drawing.txt"]
 }
 
 const small_drawing = "...\n...\n...\n"
@@ -125,6 +138,38 @@ test "a drawing whose file was replaced is rescued when the terminal closes" {
   expect Signals.exit_signal == :hup
 }
 
+test "a rescue takes the lowest free number, and the last line names it" {
+  run_as_written()
+  put_file("drawing.txt", small_drawing)
+  put_file("rescued-1.txt", "first")
+  put_file("rescued-3.txt", "third")
+  Stdin.after(1s, " ")
+  Stdin.after(3s, "l q")
+  (code, _) = tasks.all(() => main(), () => meddle_after(2s, :replace))
+  expect folder_contents() == [
+    "drawing.txt ##/##",
+    "rescued-1.txt first",
+    "rescued-2.txt ##./.../...",
+    "rescued-3.txt third",
+  ]
+  expect code == 1 and Stdout.out.ends_with("##.\n...\n...\n")
+  expect last_line().ends_with("rescued-2.txt")
+}
+
+test "strokes on a drawing.txt that's a link are rescued" {
+  run_as_written()
+  put_file("v1.txt", small_drawing)
+  file_details.make_symlink("v1.txt", "cat/drawing.txt")
+  Stdin.after(1s, " q")
+  expect main() == 1
+  expect folder_contents()
+    == ["drawing.txt .../.../...", "rescued-1.txt #../.../...", "v1.txt .../.../..."]
+
+  // It's still a link.
+  put_file("v1.txt", "#\n")
+  expect saved() == "#\n"
+}
+
 // What main returns if the drawing is saved, and the signal that then ends the program.
 table Leaving     | code: u8 | signal: SignalKind? {
   quit            | 0        | none
@@ -134,17 +179,26 @@ table Leaving     | code: u8 | signal: SignalKind? {
   failed_terminal | 130      | none
 }
 
-fn leave(leaving: Leaving) {
+// Runs main beside `others`, and leaves after 10 s. Keys have to be scheduled before this.
+fn session_beside<E>(leaving: Leaving, others: concurrent fn() fails E) -> u8 {
   match leaving {
-    :quit => Stdin.after(1s, "q")
-    :ctrl_c => Stdin.after(1s, "\x03")
-    :sigterm => Signals.after(1s, :term)
-    :closed_terminal => Signals.after(1s, :hup)
-    :failed_terminal => {
-      Stdin.after(1s, "h")  // This ends the read that's waiting, and the next one fails.
-      Stdin.read.answer_next(:failed(:other))
-    }
+    :quit => Stdin.after(10s, "q")
+    :ctrl_c => Stdin.after(10s, "\x03")
+    :sigterm => Signals.after(10s, :term)
+    :closed_terminal => Signals.after(10s, :hup)
+    :failed_terminal => Stdin.after(10s, "h")  // The read after this key is the one that fails.
   }
+
+  (code, _, _) = tasks.all(
+    () => main(),
+    () => others(),
+    () => {
+      _ = tasks.sleep(9.5s)
+      if leaving is :failed_terminal { Stdin.read.answer_next(:failed(:other)) }
+    },
+  )
+
+  code
 }
 
 fn last_line() -> Text { Log.lines.last() else "" }
@@ -157,15 +211,14 @@ test "whatever touches the file, and however the session ends, what was drawn is
 ) {
   run_as_written()
   steps = happenings.first_items(8)
-  (code, _) = tasks.all(
-    () => main(),
-    () => {
-      for step in steps {
-        if step is :stroke { Stdin.after(500ms, " ") }
-        if step is :meddling(meddling) { meddle_after(1s, meddling) } else { _ = tasks.sleep(1s) }
-      }
+  for index, step in steps {
+    if step is :stroke { Stdin.after(1s * (index + 1), " ") }
+  }
 
-      leave(leaving)
+  code = session_beside(
+    leaving,
+    () => for step in steps {
+      if step is :meddling(meddling) { meddle_after(1s, meddling) } else { _ = tasks.sleep(1s) }
     },
   )
 

@@ -93,6 +93,29 @@ pub fn Folder.save_on_exit(edit self, picture: Picture) {
   @save(picture)
 }
 
+// Writes a drawing that can't be saved to a file of its own, and returns that file's name.
+pub fn Folder.rescue(self, picture: Picture) -> Text {
+  claim if succeeds {
+    any io.save_new(_, written, _) returned _ { written == pictures.to_text(picture).bytes }
+  }
+
+  // Neither of these replaces a file, even one that another session is just creating.
+  claim never uses files except [io.make_folders, io.save_new]
+
+  io.make_folders(@path)
+  contents = pictures.to_text(picture)
+  var number = 1
+  loop {
+    name = "rescued-{number}.txt"
+    io.save_new("{@path}/{name}", contents) catch io.Error { reason: :exists, .. } {
+      number += 1
+      continue
+    }
+
+    return name
+  }
+}
+
 // The clues and the hints go in one file, so that they're always for the same drawing.
 pub fn Folder.export(self, puzzle: Puzzle) {
   io.make_folders(@path)

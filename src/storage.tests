@@ -1,3 +1,4 @@
+import file_details
 import sim
 import system { FakeDisk }
 import tasks
@@ -68,4 +69,40 @@ test "a crash or a power cut leaves the old drawing or the new one" {
 
   Disk.restart(Sim.below(9))
   expect [drawn("#."), drawn("## ##")].has(on_disk())
+}
+
+test "a rescue file opens as the same picture, once it's called drawing.txt" {
+  expect opened().rescue(drawn("#. ##")) == "rescued-1.txt"
+  io.rename("cat/rescued-1.txt", "cat/drawing.txt")
+  expect on_disk() == drawn("#. ##")
+}
+
+test "a name isn't free if a folder or a link has it, even a link to nothing" {
+  io.make_folders("cat/rescued-1.txt")
+  file_details.make_symlink("nothing.txt", "cat/rescued-2.txt")
+  expect opened().rescue(drawn("#.")) == "rescued-3.txt" and not io.exists("cat/nothing.txt")
+}
+
+test "sessions that end together each get a rescue file of their own" {
+  folder = opened()
+  drawings = [drawn("#."), drawn(".#"), drawn("##")]
+  names = tasks.map(drawings, picture => folder.rescue(picture))
+  expect names.sorted() == ["rescued-1.txt", "rescued-2.txt", "rescued-3.txt"]
+  expect names.map(name => pictures.parse(io.read_text("cat/{name}"))) == drawings
+}
+
+test "whatever the disk does, a rescue harms no file, and one that's reported survives a power cut" {
+  folder = opened()
+  var rescued: List<(Text, Picture)> = [(folder.rescue(drawn("##")), drawn("##"))]
+  simulate(() => {
+    outcomes = tasks.map([drawn("#."), drawn(".#")], picture => {
+      name = folder.rescue(picture) catch _ { return List<(Text, Picture)>() }
+      [(name, picture)]
+    })
+
+    rescued += outcomes[0] + outcomes[1]
+  })
+
+  Disk.restart(Sim.below(9))
+  for (name, picture) in rescued { expect pictures.parse(io.read_text("cat/{name}")) == picture }
 }

@@ -1,15 +1,9 @@
 # Notes
 
 ## Open questions
-- **May a puzzle that isn't ready be exported?** The spec doesn't say. It may, so that a setter can
-  share a draft, but the file says "NOT READY" at the top, and its hints stop where deduction does.
-- **Is a blank drawing ready?** Deduction settles all of it, but it's no puzzle, so it isn't.
-- **What is "nearby"?** A cell that deduction leaves open, or one of the eight around such a cell.
 - **Is there a largest size?** The spec gives none, so `--width 99999999` runs out of memory at the
   start, even for a saved drawing. A stroke that takes over five seconds to solve can outlast SIGTERM
   or a closed terminal, and is then lost.
-- **May `drawing.txt` be a link?** The folder may. A link to another file in the folder opens, but
-  every save fails with a warning, and one that leads outside is refused at the start.
 - **May column clues touch on the screen?** Cells are two characters wide, so 2 beside 10 reads `210`,
   and only the dimming of every other column tells them apart. Wider cells would fit fewer of them.
 
@@ -39,6 +33,10 @@
   the signal. The last line names the rescue file, or says that none could be written.
 - A session whose last save works, or that only looked, writes no rescue file.
 - An export replaces `puzzle.txt`. Later strokes don't change that file until the next export.
+- A puzzle that isn't ready may be exported. The file says "NOT READY" at the top, and its hints stop
+  where deduction does.
+- A blank drawing isn't ready.
+- "Nearby" is a cell that deduction leaves open, or one of the eight around it.
 - Resizing moves the right or the bottom edge, and can be undone. Undo doesn't outlast the session.
 - Undo puts the cursor on the stroke that it undoes. Redo puts it back where it was before that undo.
 - Changes are tried outward from where the cursor was after the last stroke, undo or redo. Of two

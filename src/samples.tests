@@ -22,3 +22,7 @@ pub fn drawn(rows: Str) -> Picture {
 // Random pictures seldom take many rounds. The first of these takes 10, and the second stalls in 9.
 pub const slow_to_solve = "....#.. #..#..# ##..##. .#...## ##.#... .###..."
 pub const slow_to_stall = "#..#..# #.##..# .##.#.. ..#.##. #...#.. #......"
+
+const cat_file: [u8] = embed "../examples/cat/drawing.txt"
+
+pub fn cat() -> Picture { drawn(cat_file.utf8_lossy()) }

@@ -93,6 +93,40 @@ fn expect_clues_match_model(frame: Frame, picture: Picture) {
   }
 }
 
+// Reads the words under the grid, and gives each to the column that it ends in. The picture has to
+// be 10 to 20 tall, and all in view.
+fn column_clues_on(frame: Frame, picture: Picture) -> List<Text> {
+  var columns = List.filled(picture.width, List<Text>())
+  for line in frame.text().lines()[picture.height + 1..23] {
+    var end = 0
+    for word in line.char_list()[3..3 + 2 * picture.width].split_where(char => char == ' ') {
+      end += word.size
+      if word.size > 0 {
+        columns[(end - 1) / 2].push(word.map(char => "{char}").join(""))
+      }
+
+      end += 1
+    }
+  }
+
+  columns.map(words => words.join(" "))
+}
+
+test "the cat's column clues stand apart, and none is cut short" {
+  var app = app_for(samples.cat())
+  columns = column_clues_on(frame_after(edit app, each("", "t")), samples.cat())
+  expect columns[1..7] == ["5 6", "2 2 8", "10", "3 9", "13", "2 2 5 1"]
+  expect not columns.any(clue => clue.contains("…"))
+}
+
+test "a filled picture shows each column's clue by itself" {
+  (width, height) = each((12, 12), (3, 100))
+  var app = app_for(grid.filled_by(width, height, _ => true))
+  screen = screen_after(edit app, "")
+  below_grid = screen.lines()[1..].filter(line => not line.contains("██"))
+  expect below_grid.sum(line => line.words().list().count(word => word == "{height}")) == width
+}
+
 test "cells that are found in each of ten rounds get the legend's colors" {
   var app = app_with(each(slow_to_solve, slow_to_stall))
   _ = frame_after(edit app, each("", "l"))  // The cursor hides one cell's color.

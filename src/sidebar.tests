@@ -89,8 +89,8 @@ test "it says so if no single change helps" {
   expect sidebar_of(frame_after_search(edit app))[2] == "No single change nearby helps."
 }
 
-fn lines_on_screen(edit app: App, rows: Int) -> List<Text> {
-  var session = ui.Session.new((80, rows))
+fn lines_on_screen(edit app: App, rows: Int, columns: Int = 80) -> List<Text> {
+  var session = ui.Session.new((columns, rows))
   screens.sidebar_lines(session.render((edit provider) => with ui.View = edit provider {
     view.show(edit app)
   }))
@@ -111,5 +111,17 @@ test "a short screen leaves out whole lines of the sidebar, and never part of on
   whole = lines_on_screen(edit app, 100).map(line => without_ellipsis(line))
   for rows in 6..20 {
     for line in lines_on_screen(edit app, rows) { expect whole.has(without_ellipsis(line)) }
+  }
+}
+
+test "nor does a narrow screen split a clue's number, or take a digit from it" {
+  // No other number in the sidebar has a 9 in it.
+  var app = app_with("{"#".repeat(99)}.".repeat(7) + "#")
+  _ = frame_after(edit app, each("", "t"))
+  columns = each(5..32)
+  for rows in 8..50 {
+    for line in lines_on_screen(edit app, rows, columns) {
+      expect not line.replace("99", "").contains("9")
+    }
   }
 }

@@ -4,8 +4,6 @@
 - **Is there a largest size?** The spec gives none, so `--width 99999999` runs out of memory at the
   start, even for a saved drawing. A stroke that takes over five seconds to solve can outlast SIGTERM
   or a closed terminal, and is then lost.
-- **May column clues touch on the screen?** Cells are two characters wide, so 2 beside 10 reads `210`,
-  and only the dimming of every other column tells them apart. Wider cells would fit fewer of them.
 
 ## Rules that must always hold
 1. The clues always match my drawing exactly.
@@ -18,6 +16,8 @@
 7. When I leave a drawing of up to 300 by 300 that I've changed, it's in `drawing.txt` or a rescue
    file, so long as the folder can be written.
 8. Neither a save nor a rescue overwrites anyone else's work.
+9. Every clue number on the screen stands apart, and is the length of a run in its own line, or 0
+   for an empty one.
 
 ## Other rules
 - `--width` and `--height` only size a new drawing, and are 15 by default. A saved one keeps its size.
@@ -42,3 +42,6 @@
 - Changes are tried outward from where the cursor was after the last stroke, undo or redo. Of two
   that help as much, the closer ranks first. The list can change until the search ends.
 - An empty line's clue is shown as 0. Rows and columns count from 1, at the top left.
+- Cells keep their size, and don't move when a clue changes. Where two column clues would touch, one
+  number drops to a lower line: that of the clue that has shown more, or else the right one. Nothing
+  else drops. A clue with too little room loses whole numbers and ends in `…`, which a number may touch.

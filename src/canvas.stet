@@ -2,6 +2,7 @@
 // while a stroke makes a clue longer or shorter.
 import extra/tui { Frame, Style }
 import ./clues { Clue, Clues }
+import ./column_clues
 import ./grid { Cell, Line }
 
 // How to paint one cell. `glyph` is two columns wide.
@@ -48,11 +49,7 @@ pub fn draw(edit frame: Frame, given: Clues, focus: Cell, marked: [Line], look: 
     draw_row_clue(edit frame, layout, y, given.rows[y], Style { reverse: marked.has(:row(y)) })
   }
 
-  for x in layout.xs.first..layout.xs.end {
-    // Numbers in neighboring columns can touch, so every other column is dimmed.
-    style = if marked.has(:column(x)) { Style { reverse: true } } else { Style { dim: x % 2 == 1 } }
-    draw_column_clue(edit frame, layout, x, given.columns[x], style)
-  }
+  draw_column_clues(edit frame, layout, given, marked)
 }
 
 // A block is stretched, so that a run stays solid. Anything else is padded.
@@ -93,12 +90,29 @@ fn draw_row_clue(edit frame: Frame, layout: Layout, y: Int, clue: Clue, style: S
   frame.put(column, layout.row_of(y), text, style)
 }
 
-fn draw_column_clue(edit frame: Frame, layout: Layout, x: Int, clue: Clue, style: Style) {
-  numbers = clues.numbers(clue)
-  for at, number in numbers {
-    row = layout.row_of(layout.ys.end) + at
-    is_cut = row == frame.rows - 1 and at < numbers.size - 1
-    text = if is_cut { "…" } else { number }
-    frame.put(layout.column_of(x), row, text.pad_start(layout.cell_width), style)
+fn draw_column_clues(edit frame: Frame, layout: Layout, given: Clues, marked: [Line]) {
+  // With room for only part of one cell, the edge would cut digits off.
+  if layout.column_of(layout.xs.end) > frame.columns { return }
+
+  top = layout.row_of(layout.ys.end)
+  in_view = given.columns[layout.xs.first..layout.xs.end]
+  for index, line in column_clues.arrange(in_view, layout.cell_width, frame.rows - top) {
+    for at, slot in line {
+      text = match slot {
+        :blank => continue
+        :number(digits) => digits
+        :ellipsis => "…"
+      }
+
+      // Every other column is dimmed, which helps the eye to follow one down.
+      x = layout.xs.first + at
+      style = if marked.has(:column(x)) {
+        Style { reverse: true }
+      } else {
+        Style { dim: x % 2 == 1 }
+      }
+
+      frame.put(layout.column_of(x), top + index, text.pad_start(layout.cell_width), style)
+    }
   }
 }

@@ -49,13 +49,18 @@ test "clues scroll with their own rows and columns" {
     "16 ###### .[] . . . 16",
     "17 ######## . . . . 17",
     "18 ########## . . . 18",
-    "↓  1716151413121110",
+    "↓  17  15  13  11",
+    "     16  14  12  10",
   ]
 }
 
 test "cells widen when a column's clue can have three digits" {
-  lines = painted(drawn("##. ".repeat(100)), (30, 5), Cell { x: 2, y: 0 })
-  expect lines[1] == "  1 ###### [] 2" and lines[4] == "↓   100100  0"
+  lines = painted(drawn("##. ".repeat(100)), (30, 9), Cell { x: 2, y: 0 })
+  expect lines[1] == "  1 ###### [] 2" and lines[7..] == ["↓   100     0", "       100"]
+}
+
+test "a number with no line to drop to gives way to an ellipsis" {
+  expect painted(drawn("##. ".repeat(100)), (30, 5), Cell { x: 2, y: 0 })[4] == "↓   100  …  0"
 }
 
 test "the focus stays in view" (sample: Sample, x: u8, y: u8) {

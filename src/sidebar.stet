@@ -16,9 +16,17 @@ pub const width = 28
 // Wraps text so that its last column stays blank. If the sidebar is too short for all of the text,
 // an ellipsis goes there, and would otherwise turn 13 into "1…".
 pub fn paragraph(runs: [Run]) {
-  var rows = tui.wrap(runs, width - 5)
-  for edit row in rows { tui.trim_row_end(edit row) }
-  ui.styled_text(rows.join([Run { text: "\n" }]))
+  ui.with_size(height: :fit, (columns, _) => {
+    // A narrow screen squeezes the sidebar, and wrapping could then split a number.
+    if columns == 0 or runs.any(run => run.text.words().any(word => word.size >= columns)) {
+      ui.label("…")
+      return
+    }
+
+    var rows = tui.wrap(runs, columns - 1)
+    for edit row in rows { tui.trim_row_end(edit row) }
+    ui.styled_text(rows.join([Run { text: "\n" }]))
+  })
 }
 
 pub fn show(shop: Workshop) {

@@ -243,3 +243,12 @@ test "a size of 0 is refused" {
   Env.arguments = ["cat", "--width", "0"]
   expect main() == 2
 }
+
+test "a mistyped size is refused, even for a saved drawing" {
+  run_as_written()
+  put_file("drawing.txt", small_drawing)
+  (option, size) = each(("--width", "301"), ("--height", "99999999"))
+  Env.arguments = ["cat", option, size]
+  Stdin.after(1s, " q")
+  expect main() == 2 and last_line().contains("300") and saved() == small_drawing
+}

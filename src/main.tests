@@ -252,3 +252,17 @@ test "a mistyped size is refused, even for a saved drawing" {
   Stdin.after(1s, " q")
   expect main() == 2 and last_line().contains("300") and saved() == small_drawing
 }
+
+test "a size from 1 to 300 is used, and any other is refused with the limit" (number: i128) {
+  run_as_written()
+  size = each(number, 300 + number % 3)
+  option = each("--width", "--height")
+  Env.arguments = ["cat", option, "{size}"]
+  Stdin.after(1s, " q")
+  if 1 <= size <= 300 {
+    expect main() == 0
+    expect size == if option == "--width" { saved().lines()[0].size } else { saved().lines().size }
+  } else {
+    expect main() == 2 and last_line().contains("300") and not io.exists("cat")
+  }
+}

@@ -162,6 +162,26 @@ test "brackets resize, and u and r undo and redo" {
   expect not screen_after(edit app, "l").contains("Nothing to redo.")
 }
 
+type NearLimit = Int where 298 <= it <= 302
+
+test "a side grows only up to 300, and can always shrink" (start: NearLimit, grows: [Bool; 5]) {
+  is_wide = each(true, false)
+  var app = app_for(if is_wide { pictures.blank(start, 1) } else { pictures.blank(1, start) })
+  var side = Int(start)
+  (grow, shrink, grow_other) = if is_wide { ("]", "[", "}") } else { ("}", "\{", "]") }
+  _ = screen_after(edit app, grow_other)
+  for is_growing in grows {
+    screen = screen_after(edit app, if is_growing { grow } else { shrink })
+    is_refused = is_growing and side >= 300
+    if not is_refused {
+      side += if is_growing { 1 } else { -1 }
+    }
+
+    expect screen.contains(if is_wide { " {side} × 2 " } else { " 2 × {side} " })
+    expect screen.lines()[23].contains("300") == is_refused
+  }
+}
+
 test "the verdict follows each stroke" {
   var app = app_with(".. ..")
   expect screen_after(edit app, "").contains("BLANK")

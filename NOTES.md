@@ -1,9 +1,7 @@
 # Notes
 
 ## Open questions
-- **Is there a largest size?** The spec gives none, so `--width 99999999` runs out of memory at the
-  start, even for a saved drawing. A stroke that takes over five seconds to solve can outlast SIGTERM
-  or a closed terminal, and is then lost.
+None.
 
 ## Rules that must always hold
 1. The clues always match my drawing exactly.
@@ -21,6 +19,9 @@
 
 ## Other rules
 - `--width` and `--height` only size a new drawing, and are 15 by default. A saved one keeps its size.
+  A size that isn't from 1 to 300 is refused with exit code 2, even if there's a saved drawing.
+- Where `]` or `}` would grow a side past 300, a notice gives the limit, and undo and redo keep their
+  steps. The other side of a larger drawing can still grow, up to 300.
 - Nothing is written until the drawing changes or is exported. A change is saved within about a
   quarter of a second of being solved, even if more keys are waiting. It's also saved before Ctrl-Z
   suspends the program, and on the way out, even after Ctrl-C or SIGTERM.

@@ -6,17 +6,18 @@ import io
 import screen_io { ScreenIo }
 import terminal
 import extra/term_ui as ui
-import ./grid { Side }
 import ./pictures { Picture }
 import ./storage { Folder }
 import ./view { App }
 import ./workshop { Workshop }
 
+type NewSide = Int where 1 <= it <= workshop.max_side
+
 // Draws a nonogram, and shows which cells a solver could deduce.
 data Options {
-  folder: cli.File,   // where the puzzle's files are kept
-  width: Side = 15,   // columns in a new drawing
-  height: Side = 15,  // rows in a new drawing
+  folder: cli.File,      // where the puzzle's files are kept
+  width: NewSide = 15,   // columns in a new drawing
+  height: NewSide = 15,  // rows in a new drawing
 }
 
 Options is cli.Cli { folder as "FOLDER" }
@@ -87,7 +88,13 @@ fn main() -> u8 {
   claim after ui.run returned _ { put_away called }
   claim never uses files except [files.read, Folder.save, Folder.rescue, Folder.export]
 
-  options = cli.read<Options>("nonogram") catch e { return cli.report(e) }
+  options = cli.read<Options>("nonogram") catch e {
+    if e.reason is not :invalid { return cli.report(e) }
+
+    // cli's own message leaves the limit out if the number is too large for an Int.
+    return cli.report(cli.invalid("nonogram", "{e.name} must be from 1 to {workshop.max_side}"))
+  }
+
   fresh = pictures.blank(options.width, options.height)
   (folder, picture) = storage.open(options.folder.path(), fresh) catch e {
     return io.report(1, "nonogram: {e}")

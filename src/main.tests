@@ -266,3 +266,19 @@ test "a size from 1 to 300 is used, and any other is refused with the limit" (nu
     expect main() == 2 and last_line().contains("300") and not io.exists("cat")
   }
 }
+
+test "a ] that's refused leaves the step to redo" {
+  run_as_written()
+  Env.arguments = ["cat", "--width", "300", "--height", "1"]
+  Stdin.after(1s, " u]")
+  Stdin.after(2s, "rq")
+  expect main() == 0 and saved() == "#{".".repeat(299)}\n"
+}
+
+test "a saved drawing that's over the limit can be shrunk, restored, drawn on and exported" {
+  run_as_written()
+  put_file("drawing.txt", ".".repeat(302))
+  (keys, width) = each(("[", 301), ("[]", 301), ("[]u", 302))
+  Stdin.after(1s, "{keys} eq")
+  expect main() == 0 and saved() == "#{".".repeat(width - 1)}\n" and io.exists("cat/puzzle.txt")
+}

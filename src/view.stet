@@ -127,7 +127,9 @@ fn drawing_keys(edit app: App) {
       app.shop.drag(keys.direction)
     }
 
-    if ui.is_pressed(:char(keys.edge)) { app.shop.move_edge(keys.direction) }
+    if ui.is_pressed(:char(keys.edge)) and not app.shop.move_edge(keys.direction) {
+      app.notice = "A side can't grow past {workshop.max_side} cells."
+    }
   }
 
   if ui.is_pressed(:char('n'), help: "next fix") and not app.shop.visit_next_fix() {

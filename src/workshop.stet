@@ -8,6 +8,9 @@ import ./puzzles { Puzzle }
 // A search solves about this many cells at a time, which takes some 10 ms, so keys stay prompt.
 const cells_per_turn = 10_000
 
+// No drawing is made larger than this, though one that was saved larger still opens.
+pub const max_side = 300
+
 pub table Direction | dx: Int | dy: Int {
   left              | -1      | 0
   right             | 1       | 0
@@ -75,11 +78,19 @@ pub fn Workshop.drag(edit self, direction: Direction) {
   if @puzzle.picture.at(@cursor) != ink { @toggle() }
 }
 
-// Moves the right or the bottom edge by one cell, unless that would leave no cells.
-pub fn Workshop.move_edge(edit self, direction: Direction) {
-  width = Side.of(@puzzle.picture.width + direction.dx) else return
-  height = Side.of(@puzzle.picture.height + direction.dy) else return
+// Moves the right or the bottom edge by one cell, unless that would leave no cells. Returns false
+// if it would grow a side past the limit.
+pub fn Workshop.move_edge(edit self, direction: Direction) -> Bool {
+  claim @puzzle.picture.width <= max(old @puzzle.picture.width, 300)
+  claim @puzzle.picture.height <= max(old @puzzle.picture.height, 300)
+  claim result or self == old self
+
+  width = Side.of(@puzzle.picture.width + direction.dx) else return true
+  height = Side.of(@puzzle.picture.height + direction.dy) else return true
+  if direction is :right and width > max_side { return false }
+  if direction is :down and height > max_side { return false }
   @change_to(pictures.resized(@puzzle.picture, width, height))
+  true
 }
 
 // Returns false if there's nothing to undo.

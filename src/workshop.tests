@@ -20,7 +20,7 @@ test "dragging draws from a filled cell, and erases from an empty one" {
 test "cropping brings the cursor in, stops at one cell, and can be undone" {
   var shop = Workshop(drawn(".#"))
   shop.move(:right)
-  for direction in [Direction.left, :left, :up] { shop.move_edge(direction) }
+  for direction in [Direction.left, :left, :up] { expect shop.move_edge(direction) }
   expect shop.puzzle.picture == drawn(".") and shop.cursor == Cell { x: 0, y: 0 }
   expect shop.undo() and shop.puzzle.picture == drawn(".#") and not shop.undo()
 }
@@ -29,7 +29,7 @@ test "a new stroke leaves nothing to redo" {
   var shop = Workshop(drawn(".."))
   shop.toggle()
   expect shop.undo()
-  shop.move_edge(:down)
+  expect shop.move_edge(:down)
   expect not shop.redo()
 }
 
@@ -75,7 +75,7 @@ test "undo goes back through every drawing, and redo returns" (
     match action {
       :move(direction) => shop.move(direction)
       :drag(direction) => shop.drag(direction)
-      :move_edge(direction) => shop.move_edge(direction)
+      :move_edge(direction) => _ = shop.move_edge(direction)
       :toggle => shop.toggle()
       :think => shop.think()
       :visit => _ = shop.visit_next_fix()

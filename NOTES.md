@@ -46,3 +46,6 @@ None.
 - Cells keep their size, and don't move when a clue changes. Where two column clues would touch, one
   number drops to a lower line: that of the clue that has shown more, or else the right one. Nothing
   else drops. A clue with too little room loses whole numbers and ends in `…`, which a number may touch.
+- While I draw, a line above the row's clue in the sidebar gives the round of the cursor's cell, by
+  row and column: `Cell 1,1: round 3`, or `Cell 2,11: never found`.
+- For pictures up to 30 by 30, each suggestion stays on one line.

@@ -3,7 +3,7 @@ import extra/term_ui as ui
 import extra/tui { Run, Style }
 import ./clues
 import ./fixes { Search }
-import ./grid { Line }
+import ./grid { Cell, Line }
 import ./looks { Band }
 import ./puzzles { Puzzle }
 import ./workshop { Workshop }
@@ -34,8 +34,9 @@ pub fn show(shop: Workshop) {
   legend()
   if shop.puzzle.verdict() is :stalled { suggestions(shop.search) }
 
-  // The grid may have had to cut these short.
+  // In the grid, the cursor hides its cell's color, and these clues may be cut short.
   ui.column(() => {
+    cell_round(shop.puzzle, shop.cursor)
     full_clue(shop.puzzle, :row(shop.cursor.y))
     full_clue(shop.puzzle, :column(shop.cursor.x))
   })
@@ -73,6 +74,11 @@ fn legend() {
       Run { text: " never found", style: muted },
     ])
   })
+}
+
+fn cell_round(puzzle: Puzzle, cell: Cell) {
+  found = puzzle.deduction.round_found(cell).map(round => "round {round}") else "never found"
+  ui.label("Cell {cell.y + 1},{cell.x + 1}: {found}")
 }
 
 fn full_clue(puzzle: Puzzle, line: Line) {

@@ -27,17 +27,31 @@ test "a ready puzzle says how many rounds it takes, and has no suggestions" {
   var app = app_with(slow_to_solve)
   paragraphs = sidebar_of(frame_after_search(edit app))
   expect paragraphs[0].ends_with(" hints, 10 rounds")
-  expect paragraphs[2..] == ["Row 1: 1 Column 1: 2 1"]
+  round = model.solve_by_trying(app.shop.puzzle.picture.rows).rounds[0][0] else panic("it's ready")
+  expect paragraphs[2..] == ["Cell 1,1: round {round} Row 1: 1 Column 1: 2 1"]
 }
 
-test "the full clues are those of the cursor's row and column" (sample: Sample, x: u8, y: u8) {
+test "the round and the full clues are those of the cursor's cell" (sample: Sample, x: u8, y: u8) {
   var app = app_for(sample.picture()), rows = sample.picture().rows
   (across, down) = (x % sample.width, y % sample.height)
   frame = frame_after(edit app, "{"l".repeat(across)}{"j".repeat(down)} ")
   rows[down][across] = not rows[down][across]
   row_clue = "Row {down + 1}: {clue_text(rows[down])}"
   column_clue = "Column {across + 1}: {clue_text(rows.map(row => row[across]))}"
-  expect sidebar_of(frame).last() == "{row_clue} {column_clue}"
+  found = match model.solve_by_trying(rows).rounds[down][across] {
+    some(round) => "round {round}"
+    none => "never found"
+  }
+
+  expect sidebar_of(frame).last()
+    == "Cell {down + 1},{across + 1}: {found} {row_clue} {column_clue}"
+}
+
+test "the cell's line follows the cursor to a suggestion, and the stroke that's made there" {
+  var app = app_for(samples.cat())
+  expect screens.sidebar_lines(frame_after_search(edit app)).has("Cell 1,1: round 3")
+  expect screens.sidebar_lines(frame_after(edit app, "n")).has("Cell 2,11: never found")
+  expect screens.sidebar_lines(frame_after(edit app, " ")).has("Cell 2,11: round 1")
 }
 
 fn suggestions_on_screen(edit app: App) -> List<Text> {
@@ -98,7 +112,7 @@ fn lines_on_screen(edit app: App, rows: Int, columns: Int = 80) -> List<Text> {
 
 test "a clue that's cut short doesn't lose a digit" {
   var app = app_with("{"#.".repeat(7)}{"#".repeat(13)}{".#".repeat(20)}")
-  lines = lines_on_screen(edit app, 11)
+  lines = lines_on_screen(edit app, 12)
   expect lines.first_where(line => line.starts_with("Row 1")) == "Row 1: 1 1 1 1 1 1 1 13…"
 }
 

@@ -205,6 +205,23 @@ pub spec fn round_told(hints: [Hint], cell: Cell) -> Int? {
   round_told(hints[..hints.size - 1], cell) else last.round
 }
 
+// Returns the round in which one cell is settled, or none if it's left open.
+pub fn Deduction.round_found(self, cell: Cell) -> Int? {
+  require @board.has(cell)
+  claim result == round_told(@hints, cell)
+
+  var round: Int? = none
+  for index, hint in @hints {
+    invariant round == round_told(@hints[..index], cell)
+
+    proof hint_tells_first(@given, @hints, index, cell)
+    at = if hint.line is :row(_) { cell.x } else { cell.y }
+    if hint.line.cell(at) == cell and hint.after[at] != hint.before[at] { round = hint.round }
+  }
+
+  round
+}
+
 // Returns the round in which each cell is settled, or none if this many hints leave it open.
 pub fn Deduction.rounds_found(self, hint_count: Size) -> Grid<Int?> {
   claim result.width == @board.width and result.height == @board.height

@@ -13,6 +13,14 @@ const muted = Style { dim: true }
 // This includes the border and a column of padding on each side.
 pub const width = 28
 
+// The padding on the right is left to the contents, so that a paragraph's ellipsis can go there.
+pub fn panel(title: Str, contents: fn()) {
+  ui.panel(title, width: :fixed(width), () => ui.row(height: :fill, () => {
+    ui.label(" ", width: :fixed(1))
+    ui.column(width: :fill, gap: 1, contents)
+  }))
+}
+
 // Wraps text so that its last column stays blank. If the sidebar is too short for all of the text,
 // an ellipsis goes there, and would otherwise turn 13 into "1…".
 pub fn paragraph(runs: [Run]) {

@@ -98,6 +98,15 @@ test "a suggestion that isn't enough says how many cells stay open" {
   expect_suggestions_come_true(edit app)
 }
 
+test "the longest suggestion for a picture of 30 by 30 stays on one line" {
+  var app = app_for(grid.filled_by(30, 30, cell => cell.x == cell.y and cell.x >= 19))
+  expect suggestions_on_screen(edit app)
+    == List.filled_by(5, at => "-{at + 1} clear {20 + at},{20 + at}: 100 open")
+
+  // There's still room for an ellipsis after it.
+  expect lines_on_screen(edit app, 16).any(line => line.ends_with(": 100 open…"))
+}
+
 test "it says so if no single change helps" {
   var app = app_with("#..#.. .#..#. ..#..# #..#.. .#..#. ..#..#")
   expect sidebar_of(frame_after_search(edit app))[2] == "No single change nearby helps."
@@ -111,9 +120,9 @@ fn lines_on_screen(edit app: App, rows: Int, columns: Int = 80) -> List<Text> {
 }
 
 test "a clue that's cut short doesn't lose a digit" {
-  var app = app_with("{"#.".repeat(7)}{"#".repeat(13)}{".#".repeat(20)}")
+  var app = app_with("{"#.".repeat(6)}{"#".repeat(12)}.{"#".repeat(13)}{".#".repeat(20)}")
   lines = lines_on_screen(edit app, 12)
-  expect lines.first_where(line => line.starts_with("Row 1")) == "Row 1: 1 1 1 1 1 1 1 13…"
+  expect lines.first_where(line => line.starts_with("Row 1")) == "Row 1: 1 1 1 1 1 1 12 13…"
 }
 
 fn without_ellipsis(line: Str) -> Text { copy line.trim_suffix("…").trim_end() }

@@ -63,16 +63,10 @@ fn grid_and_sidebar(app: App) {
   })
 
   title = "{app.shop.puzzle.picture.width} × {app.shop.puzzle.picture.height}"
-  ui.panel(
-    title,
-    width: :fixed(sidebar.width),
-    gap: 1,
-    padding: (1, 0),
-    () => match app.shown_hint {
-      some(index) => trail_view.describe(app.shop.puzzle, index)
-      none => sidebar.show(app.shop)
-    },
-  )
+  sidebar.panel(title, () => match app.shown_hint {
+    some(index) => trail_view.describe(app.shop.puzzle, index)
+    none => sidebar.show(app.shop)
+  })
 }
 
 // After a failure, drawing goes on under a warning, and the save is tried again.

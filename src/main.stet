@@ -35,7 +35,7 @@ fn put_away(edit folder: Folder, picture: Picture) -> LogLine? {
     Folder.rescue(picture: picture) called
   }
 
-  claim before Folder.rescue(_, _) { not Folder.save_on_exit returned _ }
+  claim before Folder.rescue(_, _) { Folder.save_on_exit failed _ }
 
   folder.save_on_exit(picture) catch unsaved {
     complaint: LogLine = "can't save the drawing, so it's printed above: {unsaved}"

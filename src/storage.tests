@@ -77,10 +77,12 @@ test "a rescue file opens as the same picture, once it's called drawing.txt" {
   expect on_disk() == drawn("#. ##")
 }
 
-test "a name isn't free if a folder or a link has it, even a link to nothing" {
+test "a name isn't free if a folder, a link to nothing or a file that's off limits has it" {
   io.make_folders("cat/rescued-1.txt")
   file_details.make_symlink("nothing.txt", "cat/rescued-2.txt")
-  expect opened().rescue(drawn("#.")) == "rescued-3.txt" and not io.exists("cat/nothing.txt")
+  io.save("cat/rescued-3.txt", "#")
+  file_details.chmod("cat/rescued-3.txt", 0)
+  expect opened().rescue(drawn("#.")) == "rescued-4.txt" and not io.exists("cat/nothing.txt")
 }
 
 test "sessions that end together each get a rescue file of their own" {

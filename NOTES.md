@@ -1,7 +1,8 @@
 # Notes
 
 ## Open questions
-None.
+- **May the list of keys cover part of a clue?** It's drawn over the grid and the sidebar, so its border
+  can hide one digit of a number until the next key. Rule 9 is taken to be about the screen under it.
 
 ## Rules that must always hold
 1. The clues always match my drawing exactly.

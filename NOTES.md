@@ -1,14 +1,14 @@
 # Notes
 
 ## Open questions
-- **May the list of keys cover part of a clue?** It's drawn over the grid and the sidebar, so its border
-  can hide one digit of a number until the next key. Rule 9 is taken to be about the screen under it.
+- **Does `n` stop `S`?** It moves the cursor, but only the arrows and `h` `j` `k` `l` are taken to be
+  "moving the cursor", so it does.
 
 ## Rules that must always hold
 1. The clues always match my drawing exactly.
-2. My puzzle is marked ready only when line-by-line deduction settles every cell without guessing,
-   so my testers can only arrive at my picture.
-3. Each hint follows from its line's clue and the hints before it.
+2. My puzzle is marked ready only when line-by-line deduction settles every cell from just what my
+   testers are sent, the clues and the starting cells, so they can only arrive at my picture.
+3. Each hint follows from its line's clue, the starting cells and the hints before it.
 4. I'm never told that a cell needs a guess when some line would settle it.
 5. A suggested change does just what it says.
 6. I never lose my drawing: every stroke can be undone, and is saved or I'm told that it wasn't.
@@ -16,7 +16,10 @@
    file, so long as the folder can be written.
 8. Neither a save nor a rescue overwrites anyone else's work.
 9. Every clue number on the screen stands apart, and is the length of a run in its own line, or 0
-   for an empty one.
+   for an empty one. This is about the screen under the list of keys, which may cover part of a clue.
+10. Starting cells always agree with my drawing, and go with it through every undo, redo, save and
+    rescue.
+11. When `S` finishes, the puzzle is ready, my picture is unchanged, and no cell that it added is spare.
 
 ## Other rules
 - `--width` and `--height` only size a new drawing, and are 15 by default. A saved one keeps its size.
@@ -48,5 +51,21 @@
   number drops to a lower line: that of the clue that has shown more, or else the right one. Nothing
   else drops. A clue with too little room loses whole numbers and ends in `…`, which a number may touch.
 - While I draw, a line above the row's clue in the sidebar gives the round of the cursor's cell, by
-  row and column: `Cell 1,1: round 3`, or `Cell 2,11: never found`.
+  row and column: `Cell 1,1: round 3`, `Cell 2,11: never found` or `Cell 1,1: at start`.
 - For pictures up to 30 by 30, each suggestion stays on one line.
+- Any cell can be a starting cell. Drawing on one changes what it tells, and dragging copies only the
+  ink. Cropping removes those outside, and growing again doesn't bring them back.
+- `s`, `C` and `S` are each one undo step, and do nothing in the hints. `C` with no starting cells, and
+  `S` on a ready or blank puzzle, only give a notice, and undo and redo keep their steps.
+- The verdict, the open count, the rounds, the hints and the suggestions all begin from the starting
+  cells, and no hint tells one. If every cell is one, there are no hints, and `t` says why.
+- `S` keeps the starting cells that I have, even spare ones. If one more is enough it adds only one,
+  but otherwise it may not find the fewest. The same puzzle always gets the same cells, wherever the
+  cursor is, and a notice says how many.
+- `S` takes at most five seconds up to 30 by 30. While it works, the last line says so, keys stay prompt,
+  earlier strokes are saved on time, and the search for suggestions waits. Any key but a move, or any
+  way of leaving, stops it with nothing added, and then does its usual job. So a second `S` starts again.
+- The cursor and the suggestion marks may cover a starting cell. If there are any, the sidebar counts
+  them and explains their look, in the hints too. At 80 by 24 the cat's sidebar shows everything.
+- If there are starting cells, the line just under the grid of `puzzle.txt` explains them, and the words
+  above the hints mention them. If there are none, no file says anything of them.

@@ -14,7 +14,7 @@ fn painted(picture: Picture, size: (Int, Int), focus: Cell) -> List<Text> {
 }
 
 test "clues go to the right of their rows, and below their columns" {
-  expect painted(drawn("#.#.. ..... ###.#"), (30, 10), Cell { x: 1, y: 1 }) == [
+  expect painted(drawn("#.#.. ..... ###.#").picture, (30, 10), Cell { x: 1, y: 1 }) == [
     "   1       5",
     "1 ## .## . . 1 1",
     "2  .[] . . . 0",
@@ -55,12 +55,13 @@ test "clues scroll with their own rows and columns" {
 }
 
 test "cells widen when a column's clue can have three digits" {
-  lines = painted(drawn("##. ".repeat(100)), (30, 9), Cell { x: 2, y: 0 })
+  lines = painted(drawn("##. ".repeat(100)).picture, (30, 9), Cell { x: 2, y: 0 })
   expect lines[1] == "  1 ###### [] 2" and lines[7..] == ["↓   100     0", "       100"]
 }
 
 test "a number with no line to drop to gives way to an ellipsis" {
-  expect painted(drawn("##. ".repeat(100)), (30, 5), Cell { x: 2, y: 0 })[4] == "↓   100  …  0"
+  expect painted(drawn("##. ".repeat(100)).picture, (30, 5), Cell { x: 2, y: 0 })[4]
+    == "↓   100  …  0"
 }
 
 test "the focus stays in view" (sample: Sample, x: u8, y: u8) {
@@ -70,7 +71,7 @@ test "the focus stays in view" (sample: Sample, x: u8, y: u8) {
 }
 
 test "a screen can be too small for anything" {
-  expect painted(drawn("#.# .#."), (each(0..5), each(0..4)), Cell { x: 2, y: 1 }).size < 4
+  expect painted(drawn("#.# .#.").picture, (each(0..5), each(0..4)), Cell { x: 2, y: 1 }).size < 4
 }
 
 // Each column has its own density, so that long runs stand beside short ones.

@@ -1,7 +1,7 @@
 import ./samples { drawn }
 
 test "rows are read left to right, and columns top to bottom" {
-  given = for_picture(drawn("##.# .... #.## #..#"))
+  given = for_picture(drawn("##.# .... #.## #..#").picture)
   expect given.rows == [[2, 1], [], [1, 2], [1, 1]]
   expect given.columns == [[1, 2], [1], [1], [1, 2]]
 }

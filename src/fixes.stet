@@ -1,7 +1,8 @@
 // Where deduction stalls, looks for a single cell that the setter could change to help it on.
 // Each try solves the whole puzzle again, so the search can be run a little at a time.
+import ./drawings { Drawing }
 import ./grid { Cell }
-import ./pictures { Picture }
+import ./pictures
 import ./puzzles { Puzzle }
 import ./solver { Board }
 
@@ -21,23 +22,23 @@ pub type Search {
   // The next to try comes last.
   pub readonly waiting: List<Cell>,
 }
-  claim every cell in @waiting { @puzzle.picture.has(cell) }
-  claim every fix in @fixes { @puzzle.picture.has(fix.cell) }
+  claim every cell in @waiting { @puzzle.picture().has(cell) }
+  claim every fix in @fixes { @puzzle.picture().has(fix.cell) }
   // A suggestion does what it says, and is an improvement.
   claim every fix in @fixes {
-    fix.open_count == Puzzle(pictures.toggled(@puzzle.picture, fix.cell)).deduction.open_count()
+    fix.open_count == Puzzle(@puzzle.drawing.with_ink_toggled(fix.cell)).deduction.open_count()
   }
   claim every fix in @fixes { fix.open_count < @puzzle.deduction.open_count() }
 
 // A suggestion says "ready" just when making the change would mark the puzzle ready.
 pub proof fn ready_fix_makes_it_ready(search: Search, fix: Fix, changed: Puzzle) {
   require search.fixes.has(fix)
-  require changed == Puzzle(pictures.toggled(search.puzzle.picture, fix.cell))
+  require changed == Puzzle(search.puzzle.drawing.with_ink_toggled(fix.cell))
   claim fix.open_count == changed.deduction.open_count()
     and fix.makes_ready() == (changed.verdict() is :ready)
 
   // A blank drawing has no open cells either, but isn't ready.
-  if pictures.is_blank(changed.picture) { puzzles.lone_cell_is_deduced(search.puzzle, fix.cell) }
+  if pictures.is_blank(changed.picture()) { puzzles.lone_cell_is_deduced(search.puzzle, fix.cell) }
 }
 
 // Starts with the cells that are closest to `focus`, since that's where the setter is working.
@@ -83,7 +84,7 @@ pub fn Search.advance(edit self, tries: Int) {
   for _ in 0..tries {
     cell = @waiting.pop() else return
     @tried_count += 1
-    open_count = open_count_after(@puzzle.picture, cell)
+    open_count = open_count_after(@puzzle.drawing, cell)
     if open_count < open_now {
       rank = @fixes.partition_point(fix => fix.open_count <= open_count)
       @fixes.insert(rank, Fix { cell, open_count })
@@ -92,6 +93,6 @@ pub fn Search.advance(edit self, tries: Int) {
   }
 }
 
-fn open_count_after(picture: Picture, cell: Cell) -> Int {
-  Puzzle(pictures.toggled(picture, cell)).deduction.open_count()
+fn open_count_after(drawing: Drawing, cell: Cell) -> Int {
+  Puzzle(drawing.with_ink_toggled(cell)).deduction.open_count()
 }

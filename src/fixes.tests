@@ -1,10 +1,11 @@
 import ./model
+import ./pictures { Picture }
 import ./samples { Sample, drawn }
 
 const corner = Cell { x: 0, y: 0 }
 
-fn search_of(picture: Picture, focus: Cell = corner) -> Search {
-  Search(Frozen.of(Puzzle(picture)), focus)
+fn search_of(drawing: Drawing, focus: Cell = corner) -> Search {
+  Search(Frozen.of(Puzzle(drawing)), focus)
 }
 
 test "a ready puzzle needs no search" { expect search_of(drawn("## #.")).is_done() }
@@ -46,7 +47,7 @@ fn model_nearby(picture: Picture) -> Set<Cell> {
 
 test "each nearby cell is tried once, outward from the cursor" (sample: Sample, x: u8, y: u8) {
   focus = Cell { x: x % sample.width, y: y % sample.height }
-  order = search_of(sample.picture(), focus).waiting.reversed()
+  order = search_of(Drawing(sample.picture()), focus).waiting.reversed()
   nearby = model_nearby(sample.picture())
   expect Set.of(order) == nearby and order.size == nearby.size
   expect order.map(cell => (cell.x - focus.x).abs() + (cell.y - focus.y).abs()).is_sorted()
@@ -54,7 +55,7 @@ test "each nearby cell is tried once, outward from the cursor" (sample: Sample, 
 
 test "it suggests the five nearby changes that most help the slow model" (seed: u64) {
   picture = Sample { width: 5, height: 4, seed }.picture()
-  var search = search_of(picture), expected = List<Fix>()
+  var search = search_of(Drawing(picture)), expected = List<Fix>()
   open_now = model_open_count(picture.rows)
   for cell in reverse search.waiting {
     var rows = copy picture.rows

@@ -6,7 +6,8 @@ import io
 import screen_io { ScreenIo }
 import terminal
 import extra/term_ui as ui
-import ./pictures { Picture }
+import ./drawings { Drawing }
+import ./pictures
 import ./storage { Folder }
 import ./view { App }
 import ./workshop { Workshop }
@@ -27,19 +28,19 @@ const time_to_stop = 5s
 
 // Saves the drawing for the last time, or else rescues it. Returns what to tell the setter if it
 // couldn't be saved.
-fn put_away(edit folder: Folder, picture: Picture) -> LogLine? {
+fn put_away(edit folder: Folder, drawing: Drawing) -> LogLine? {
   // It tries a rescue just when the save has failed, and only a save that works goes unreported.
   claim if result is none {
-    Folder.save_on_exit(picture: picture) returned _ and Folder.rescue never called
+    Folder.save_on_exit(drawing: drawing) returned _ and Folder.rescue never called
   } else {
-    Folder.rescue(picture: picture) called
+    Folder.rescue(drawing: drawing) called
   }
 
   claim before Folder.rescue(_, _) { Folder.save_on_exit failed _ }
 
-  folder.save_on_exit(picture) catch unsaved {
+  folder.save_on_exit(drawing) catch unsaved {
     complaint: LogLine = "can't save the drawing, so it's printed above: {unsaved}"
-    name = folder.rescue(picture) catch e {
+    name = folder.rescue(drawing) catch e {
       return "{complaint}; no rescue file could be written either: {e}"
     }
 
@@ -71,7 +72,7 @@ fn run_on_screen(edit app: App, edit complaint: LogLine?) -> u8 {
     }
 
     // This can't wait until the terminal is put back. That may hang, and after it a signal kills.
-    complaint = as_cleanup(() => put_away(edit app.folder, app.shop.puzzle.picture))
+    complaint = as_cleanup(() => put_away(edit app.folder, app.shop.puzzle.drawing))
     view_ending
   })
 
@@ -95,18 +96,18 @@ fn main() -> u8 {
     return cli.report(cli.invalid("nonogram", "{e.name} must be from 1 to {workshop.max_side}"))
   }
 
-  fresh = pictures.blank(options.width, options.height)
-  (folder, picture) = storage.open(options.folder.path(), fresh) catch e {
+  fresh = Drawing(pictures.blank(options.width, options.height))
+  (folder, drawing) = storage.open(options.folder.path(), fresh) catch e {
     return io.report(1, "nonogram: {e}")
   }
 
-  var app = App { shop: Workshop(picture), folder }
+  var app = App { shop: Workshop(drawing), folder }
   var complaint: LogLine? = none
   exit_code = run_on_screen(edit app, edit complaint) catch e {
     io.report(1, "nonogram: can't use the terminal: {e}")
   }
 
   message = complaint else return exit_code
-  Console.print(pictures.to_text(app.shop.puzzle.picture).trim_end())
+  Console.print(drawings.to_text(app.shop.puzzle.drawing).trim_end())
   io.report(1, "nonogram: {message}")
 }

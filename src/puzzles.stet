@@ -1,6 +1,7 @@
 // A drawing together with all that's worked out from it. A Puzzle never changes, and each stroke
 // makes a new one, so its clues and its verdict can't fall behind its picture.
 import ./clues { Clues }
+import ./drawings { Drawing }
 import ./grid { Cell, Line }
 import ./line_solver { agrees, can_be }
 import ./pictures { Picture }
@@ -8,26 +9,26 @@ import ./solver { Deduction }
 
 part proofs/puzzles
 
-pub type Puzzle { pub readonly picture: Picture, pub readonly deduction: Deduction }
+pub type Puzzle { pub readonly drawing: Drawing, pub readonly deduction: Deduction }
   // The clues always match the drawing exactly.
-  claim clues.describe(@deduction.given, @picture)
+  claim clues.describe(@deduction.given, @drawing.picture)
   // Deduction has gone as far as it can.
   claim every line: Line { @deduction.has_exhausted(line) }
 
-pub fn Puzzle.new(take picture: Picture) -> Puzzle {
-  claim result.picture == old picture
+pub fn Puzzle.new(take drawing: Drawing) -> Puzzle {
+  claim result.drawing == old drawing
 
-  deduction = solver.solve(clues.for_picture(picture))
-  Puzzle { picture, deduction }
+  deduction = solver.solve(clues.for_picture(drawing.picture))
+  Puzzle { drawing, deduction }
 }
 
 pub type Verdict = blank | stalled | ready
 
 pub fn Puzzle.verdict(self) -> Verdict {
   // It's ready just when something is drawn, and the hints settle every cell.
-  claim (result is :ready) == (not pictures.is_blank(@picture) and settles_all(self))
+  claim (result is :ready) == (not pictures.is_blank(@picture()) and settles_all(self))
 
-  if pictures.is_blank(@picture) {
+  if pictures.is_blank(@picture()) {
     :blank
   } else if @deduction.is_complete() {
     :ready
@@ -37,8 +38,8 @@ pub fn Puzzle.verdict(self) -> Verdict {
 }
 
 spec fn settles_all(puzzle: Puzzle) -> Bool {
-  every y in 0..puzzle.picture.height {
-    every x in 0..puzzle.picture.width {
+  every y in 0..puzzle.picture().height {
+    every x in 0..puzzle.picture().width {
       solver.told(puzzle.deduction.hints, Cell { x, y }) is not :unknown
     }
   }
@@ -47,10 +48,10 @@ spec fn settles_all(puzzle: Puzzle) -> Bool {
 // A tester who solves a ready puzzle, in whatever way, can only arrive at the setter's picture.
 pub proof fn ready_has_one_solution(puzzle: Puzzle, found: Picture) {
   require puzzle.verdict() is :ready, clues.describe(puzzle.deduction.given, found)
-  claim found == puzzle.picture
+  claim found == puzzle.picture()
 
   solver.hints_are_true(puzzle.deduction.given, puzzle.deduction.hints, found)
-  solver.hints_are_true(puzzle.deduction.given, puzzle.deduction.hints, puzzle.picture)
+  solver.hints_are_true(puzzle.deduction.given, puzzle.deduction.hints, puzzle.picture())
 }
 
 // A cell that's left open really needs a guess: its row lets it be filled or empty, given all that
@@ -72,7 +73,7 @@ pub proof fn open_cell_needs_a_guess(puzzle: Puzzle, cell: Cell, is_filled: Bool
 
 // It takes two filled cells to stall, so no single change can make a stalled drawing blank.
 pub proof fn lone_cell_is_deduced(puzzle: Puzzle, lone: Cell) {
-  require fills_at_most(puzzle.picture, lone)
+  require fills_at_most(puzzle.picture(), lone)
   claim puzzle.deduction.is_complete()
 
   prove every y, row in puzzle.deduction.board.rows { not row.has(:unknown) } by {
@@ -89,3 +90,4 @@ pub spec fn fills_at_most(picture: Picture, lone: Cell) -> Bool {
 }
 
 pub fn Puzzle.given(self) -> read Clues { @deduction.given }
+pub fn Puzzle.picture(self) -> read Picture { @drawing.picture }

@@ -16,6 +16,6 @@ test "every 4 by 3 picture gets the slow model's verdict" {
   for cells in model.all_fillings(12) {
     picture = grid.filled_by(4, 3, cell => cells[cell.y * 4 + cell.x])
     is_deducible = model.solve_by_trying(picture.rows).open_count() == 0
-    expect (Puzzle(picture).verdict() is :ready) == (is_deducible and cells.has(true))
+    expect (Puzzle(Drawing(picture)).verdict() is :ready) == (is_deducible and cells.has(true))
   }
 }

@@ -1,5 +1,6 @@
-// Pictures for the other tests.
+// Drawings for the other tests.
 import random
+import ./drawings { Drawing }
 import ./grid
 import ./pictures { Picture }
 
@@ -14,9 +15,21 @@ pub fn Sample.picture(self) -> Picture {
   grid.filled_by(@width, @height, _ => rng.below(10) < tenths_filled)
 }
 
-// Reads a picture whose rows are separated by spaces.
-pub fn drawn(rows: Str) -> Picture {
-  pictures.parse(rows.replace(" ", "\n")) catch e { panic("a test's picture is wrong: {e}") }
+// Returns that picture with starting cells, which half of all seeds leave out.
+pub fn Sample.drawing(self) -> Drawing {
+  var rng = random.new(~@seed)
+  one_in = [0, 0, 0, 3, 8, 20][rng.below(6)]
+  rows = @picture().rows.map(row => row.map(is_filled => {
+    symbols = if one_in > 0 and rng.below(one_in) == 0 { ["x", "@"] } else { [".", "#"] }
+    copy symbols[Int(is_filled)]
+  }))
+
+  drawn(rows.map(row => row.join("")).join(" "))
+}
+
+// Reads a drawing whose rows are separated by spaces.
+pub fn drawn(rows: Str) -> Drawing {
+  drawings.parse(rows.replace(" ", "\n")) catch e { panic("a test's picture is wrong: {e}") }
 }
 
 // Random pictures seldom take many rounds. The first of these takes 10, and the second stalls in 9.
@@ -25,4 +38,4 @@ pub const slow_to_stall = "#..#..# #.##..# .##.#.. ..#.##. #...#.. #......"
 
 const cat_file: [u8] = embed "../examples/cat/drawing.txt"
 
-pub fn cat() -> Picture { drawn(cat_file.utf8_lossy()) }
+pub fn cat() -> Drawing { drawn(cat_file.utf8_lossy()) }

@@ -2,6 +2,7 @@
 import extra/term_ui as ui
 import extra/tui { Color, Frame, Style }
 import ./canvas { Look }
+import ./drawings { Drawing }
 import ./model
 import ./pictures { Picture }
 import ./samples { drawn }
@@ -9,9 +10,9 @@ import ./storage
 import ./view { App, show }
 import ./workshop { Workshop }
 
-pub fn app_for(fresh: Picture) -> App {
-  (folder, picture) = storage.open("cat", fresh)
-  App { shop: Workshop(picture), folder }
+pub fn app_for(fresh: Drawing) -> App {
+  (folder, drawing) = storage.open("cat", fresh)
+  App { shop: Workshop(drawing), folder }
 }
 
 pub fn app_with(rows: Str) -> App { app_for(drawn(rows)) }

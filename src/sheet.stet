@@ -5,7 +5,7 @@ import ./puzzles { Puzzle }
 import ./solver { Hint }
 
 pub fn to_text(puzzle: Puzzle) -> Text {
-  var text = "Nonogram, {puzzle.picture.width} wide and {puzzle.picture.height} tall\n"
+  var text = "Nonogram, {puzzle.picture().width} wide and {puzzle.picture().height} tall\n"
   text.add("{status(puzzle)}\n\n{empty_grid(puzzle.given())}\n")
   text.add("HINTS: read no further than you need.\n")
   text.add("Each follows from its line's clue and the hints before it.\n")

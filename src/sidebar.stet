@@ -107,7 +107,7 @@ fn suggestions(search: Search) {
     }
 
     for index, fix in search.fixes {
-      is_filled = search.puzzle.picture.at(fix.cell)
+      is_filled = search.puzzle.picture().at(fix.cell)
       look = looks.of_fix(is_filled, index + 1)
       action = if is_filled { "clear" } else { "fill" }
       outcome = if fix.makes_ready() { "ready" } else { "{fix.open_count} open" }

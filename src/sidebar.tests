@@ -1,5 +1,6 @@
 import random
 import system { FakeDisk }
+import ./drawings { Drawing }
 import ./model
 import ./samples { Sample, slow_to_solve }
 import ./screens { app_for, app_with, clue_text, frame_after, frame_after_search, sidebar_of }
@@ -19,7 +20,7 @@ fn verdict_by_model(rows: [List<Bool>]) -> Text {
 }
 
 test "the verdict and its counts are the model's" (sample: Sample) {
-  var app = app_for(sample.picture())
+  var app = app_for(Drawing(sample.picture()))
   expect sidebar_of(frame_after(edit app, ""))[0] == verdict_by_model(sample.picture().rows)
 }
 
@@ -27,12 +28,13 @@ test "a ready puzzle says how many rounds it takes, and has no suggestions" {
   var app = app_with(slow_to_solve)
   paragraphs = sidebar_of(frame_after_search(edit app))
   expect paragraphs[0].ends_with(" hints, 10 rounds")
-  round = model.solve_by_trying(app.shop.puzzle.picture.rows).rounds[0][0] else panic("it's ready")
+  round =
+    model.solve_by_trying(app.shop.puzzle.picture().rows).rounds[0][0] else panic("it's ready")
   expect paragraphs[2..] == ["Cell 1,1: round {round} Row 1: 1 Column 1: 2 1"]
 }
 
 test "the round and the full clues are those of the cursor's cell" (sample: Sample, x: u8, y: u8) {
-  var app = app_for(sample.picture()), rows = sample.picture().rows
+  var app = app_for(Drawing(sample.picture())), rows = sample.picture().rows
   (across, down) = (x % sample.width, y % sample.height)
   frame = frame_after(edit app, "{"l".repeat(across)}{"j".repeat(down)} ")
   rows[down][across] = not rows[down][across]
@@ -71,7 +73,7 @@ fn expect_suggestions_come_true(edit app: App) {
   for index, said in suggestions_on_screen(edit app) {
     var trial = copy app
     frame = frame_after(edit trial, "{keys_to_reach(said)} ")
-    (rows, cell) = (trial.shop.puzzle.picture.rows, trial.shop.cursor)
+    (rows, cell) = (trial.shop.puzzle.picture().rows, trial.shop.cursor)
     verdict_shown = sidebar_of(frame)[0]
     expect verdict_shown == verdict_by_model(rows)
 
@@ -83,7 +85,7 @@ fn expect_suggestions_come_true(edit app: App) {
 }
 
 test "each suggestion does just what it says" (seed: u64) {
-  var app = app_for(Sample { width: 6, height: 5, seed }.picture())
+  var app = app_for(Drawing(Sample { width: 6, height: 5, seed }.picture()))
   expect_suggestions_come_true(edit app)
 }
 
@@ -99,7 +101,7 @@ test "a suggestion that isn't enough says how many cells stay open" {
 }
 
 test "the longest suggestion for a picture of 30 by 30 stays on one line" {
-  var app = app_for(grid.filled_by(30, 30, cell => cell.x == cell.y and cell.x >= 19))
+  var app = app_for(Drawing(grid.filled_by(30, 30, cell => cell.x == cell.y and cell.x >= 19)))
   expect suggestions_on_screen(edit app)
     == List.filled_by(5, at => "-{at + 1} clear {20 + at},{20 + at}: 100 open")
 
@@ -129,7 +131,7 @@ fn without_ellipsis(line: Str) -> Text { copy line.trim_suffix("…").trim_end()
 
 test "a short screen leaves out whole lines of the sidebar, and never part of one" (seed: u64) {
   var rng = random.new(seed)
-  var app = app_for(grid.filled_by(150, 2, _ => rng.below(10) < 9))
+  var app = app_for(Drawing(grid.filled_by(150, 2, _ => rng.below(10) < 9)))
   _ = frame_after(edit app, each("", "t"))
   whole = lines_on_screen(edit app, 100).map(line => without_ellipsis(line))
   for rows in 6..20 {

@@ -1,7 +1,7 @@
 import ./model
 import ./samples { Sample, drawn, slow_to_solve, slow_to_stall }
 
-fn solved(rows: Str) -> Deduction { solve(clues.for_picture(drawn(rows))) }
+fn solved(rows: Str) -> Deduction { solve(clues.for_picture(drawn(rows).picture)) }
 
 test "hints come in order: rows, then columns, then the next round" {
   deduction = solved("##. .## ..#")
@@ -38,7 +38,7 @@ test "it settles just what the slow model does, in the same rounds" (sample: Sam
 
 test "it keeps to the slow model over many rounds" {
   (rows, rounds) = each((slow_to_solve, 10), (slow_to_stall, 9))
-  expect_same_as_model(drawn(rows))
+  expect_same_as_model(drawn(rows).picture)
   expect solved(rows).round_count() == rounds
 }
 

@@ -1,7 +1,7 @@
 // The folder that holds one puzzle's files.
 import file_changes { Snapshot }
 import io
-import ./pictures { Picture }
+import ./drawings { Drawing }
 import ./puzzles { Puzzle }
 import ./sheet
 
@@ -10,15 +10,15 @@ pub const export_name = "puzzle.txt"
 
 pub type Folder {
   path: Path,
-  // The picture that needs no saving, or none if a failed save has left the file in doubt.
-  saved: Picture?,
+  // The drawing that needs no saving, or none if a failed save has left the file in doubt.
+  saved: Drawing?,
   // What this session has read from the file or may have written there. Anything else in it is
   // somebody else's work.
   own_contents: List<List<u8>>,
   has_written: Bool = false,
 }
 
-pub type StorageError = unreadable(pictures.ParseError) | changed_elsewhere
+pub type StorageError = unreadable(drawings.ParseError) | changed_elsewhere
 
 pub StorageError is Shown {
   fn text(self) -> LogLine {
@@ -30,23 +30,23 @@ pub StorageError is Shown {
 }
 
 // Returns the folder and its drawing, or `fresh` if it has none yet. This writes nothing.
-pub fn open(path: Path, take fresh: Picture) -> (Folder, Picture) {
+pub fn open(path: Path, take fresh: Drawing) -> (Folder, Drawing) {
   contents = io.read("{path}/{drawing_name}") catch io.Error { reason: :missing, .. } {
     return (Folder { path, saved: fresh, own_contents: [] }, fresh)
   }
 
-  picture = pictures.parse(contents.utf8_lossy()) catch e { fail StorageError.unreadable(e) }
-  (Folder { path, saved: picture, own_contents: [contents] }, picture)
+  drawing = drawings.parse(contents.utf8_lossy()) catch e { fail StorageError.unreadable(e) }
+  (Folder { path, saved: drawing, own_contents: [contents] }, drawing)
 }
 
-pub fn Folder.needs_save(self, picture: Picture) -> Bool { @saved != picture }
+pub fn Folder.needs_save(self, drawing: Drawing) -> Bool { @saved != drawing }
 
-pub fn Folder.save(edit self, picture: Picture) {
-  // A picture only counts as saved once its text has been written, and after a failure none does.
-  claim if succeeds { @saved == picture } else { @saved is none }
-  claim if succeeds and old @saved != picture {
+pub fn Folder.save(edit self, drawing: Drawing) {
+  // A drawing only counts as saved once its text has been written, and after a failure none does.
+  claim if succeeds { @saved == drawing } else { @saved is none }
+  claim if succeeds and old @saved != drawing {
     any Snapshot.replace_if_unchanged(_, _, written) returned _ {
-      written == pictures.to_text(picture).bytes
+      written == drawings.to_text(drawing).bytes
     }
   }
 
@@ -61,7 +61,7 @@ pub fn Folder.save(edit self, picture: Picture) {
     Snapshot.replace_if_unchanged,
   ]
 
-  if not @needs_save(picture) { return }
+  if not @needs_save(drawing) { return }
   @saved = none
   io.make_folders(@path)
   file: Path = "{@path}/{drawing_name}"
@@ -71,39 +71,39 @@ pub fn Folder.save(edit self, picture: Picture) {
   }
 
   // A save can fail after it has replaced the file, so until it succeeds, either may be there.
-  contents = pictures.to_text(picture).into_bytes()
+  contents = drawings.to_text(drawing).into_bytes()
   @own_contents.push_unique(contents)
   seen.replace_if_unchanged(file, contents)
-  @saved = picture
+  @saved = drawing
   @own_contents = [contents]
   @has_written = true
 }
 
 // Like `save`, but looks again at a file that this session has written, since another program may
 // have replaced or removed it.
-pub fn Folder.save_on_exit(edit self, picture: Picture) {
-  claim if succeeds { Folder.save(picture: picture) returned _ }
+pub fn Folder.save_on_exit(edit self, drawing: Drawing) {
+  claim if succeeds { Folder.save(drawing: drawing) returned _ }
   claim never uses files except [file_changes.snapshot, Folder.save]
 
   if @has_written {
     seen = file_changes.snapshot("{@path}/{drawing_name}")
-    if seen.bytes != pictures.to_text(picture).into_bytes() { @saved = none }
+    if seen.bytes != drawings.to_text(drawing).into_bytes() { @saved = none }
   }
 
-  @save(picture)
+  @save(drawing)
 }
 
 // Writes a drawing that can't be saved to a file of its own, and returns that file's name.
-pub fn Folder.rescue(self, picture: Picture) -> Text {
+pub fn Folder.rescue(self, drawing: Drawing) -> Text {
   claim if succeeds {
-    any io.save_new(_, written, _) returned _ { written == pictures.to_text(picture).bytes }
+    any io.save_new(_, written, _) returned _ { written == drawings.to_text(drawing).bytes }
   }
 
   // Neither of these replaces a file, even one that another session is just creating.
   claim never uses files except [io.make_folders, io.save_new]
 
   io.make_folders(@path)
-  contents = pictures.to_text(picture)
+  contents = drawings.to_text(drawing)
   var number = 1
   loop {
     name = "rescued-{number}.txt"

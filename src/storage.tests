@@ -2,17 +2,25 @@ import file_details
 import sim
 import system { FakeDisk }
 import tasks
-import ./samples { drawn }
+import ./samples { Sample, drawn }
 
 with Fs, Disk, FileInfo, FileControl = FakeDisk.new()
 
 fn opened() -> Folder { open("cat", drawn("..")).0 }
-fn on_disk() -> Picture { open("cat", drawn("..")).1 }
+fn on_disk() -> Drawing { open("cat", drawn("..")).1 }
 
 test "a drawing that's saved is there the next time" {
   var folder = opened()
   folder.save(drawn("#. ##"))
   expect on_disk() == drawn("#. ##") and not folder.needs_save(drawn("#. ##"))
+}
+
+test "starting cells are saved and rescued with their picture" (sample: Sample) {
+  var folder = opened()
+  folder.save(Drawing(sample.picture()))
+  folder.save(sample.drawing())
+  expect on_disk() == sample.drawing()
+  expect drawings.parse(io.read_text("cat/{folder.rescue(sample.drawing())}")) == sample.drawing()
 }
 
 test "nothing is written until something is drawn" {
@@ -36,10 +44,10 @@ test "another program's change is left alone, even if it's a drawing that was sa
 
 test "of two sessions that save at once, one wins and the other is told" {
   var first = opened(), second = opened()
-  winners = tasks.map([(first, drawn("#.")), (second, drawn(".#"))], ((session, picture)) => {
+  winners = tasks.map([(first, drawn("#.")), (second, drawn(".#"))], ((session, drawing)) => {
     var folder = copy session
-    folder.save(picture) catch _ { return List<Picture>() }
-    [picture]
+    folder.save(drawing) catch _ { return List<Drawing>() }
+    [drawing]
   })
 
   expect winners[0] + winners[1] == [on_disk()]
@@ -71,7 +79,7 @@ test "a crash or a power cut leaves the old drawing or the new one" {
   expect [drawn("#."), drawn("## ##")].has(on_disk())
 }
 
-test "a rescue file opens as the same picture, once it's called drawing.txt" {
+test "a rescue file opens as the same drawing, once it's called drawing.txt" {
   expect opened().rescue(drawn("#. ##")) == "rescued-1.txt"
   io.rename("cat/rescued-1.txt", "cat/drawing.txt")
   expect on_disk() == drawn("#. ##")
@@ -87,24 +95,24 @@ test "a name isn't free if a folder, a link to nothing or a file that's off limi
 
 test "sessions that end together each get a rescue file of their own" {
   folder = opened()
-  drawings = [drawn("#."), drawn(".#"), drawn("##")]
-  names = tasks.map(drawings, picture => folder.rescue(picture))
+  unsaved = [drawn("#."), drawn(".#"), drawn("##")]
+  names = tasks.map(unsaved, drawing => folder.rescue(drawing))
   expect names.sorted() == ["rescued-1.txt", "rescued-2.txt", "rescued-3.txt"]
-  expect names.map(name => pictures.parse(io.read_text("cat/{name}"))) == drawings
+  expect names.map(name => drawings.parse(io.read_text("cat/{name}"))) == unsaved
 }
 
 test "whatever the disk does, a rescue harms no file, and one that's reported survives a power cut" {
   folder = opened()
-  var rescued: List<(Text, Picture)> = [(folder.rescue(drawn("##")), drawn("##"))]
+  var rescued: List<(Text, Drawing)> = [(folder.rescue(drawn("##")), drawn("##"))]
   simulate(() => {
-    outcomes = tasks.map([drawn("#."), drawn(".#")], picture => {
-      name = folder.rescue(picture) catch _ { return List<(Text, Picture)>() }
-      [(name, picture)]
+    outcomes = tasks.map([drawn("#."), drawn(".#")], drawing => {
+      name = folder.rescue(drawing) catch _ { return List<(Text, Drawing)>() }
+      [(name, drawing)]
     })
 
     rescued += outcomes[0] + outcomes[1]
   })
 
   Disk.restart(Sim.below(9))
-  for (name, picture) in rescued { expect pictures.parse(io.read_text("cat/{name}")) == picture }
+  for (name, drawing) in rescued { expect drawings.parse(io.read_text("cat/{name}")) == drawing }
 }

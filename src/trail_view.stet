@@ -13,7 +13,7 @@ pub fn draw(edit frame: Frame, puzzle: Puzzle, index: Size) {
   rounds = puzzle.deduction.rounds_found(index + 1)
   news = hint.settled().map(at => hint.line.cell(at))
   canvas.draw(edit frame, puzzle.given(), news[0], [hint.line], cell => {
-    is_filled = puzzle.picture.at(cell)
+    is_filled = puzzle.picture().at(cell)
     if news.has(cell) { return looks.of_just_found(is_filled) }
     if rounds.at(cell) is none {
       looks.of_hidden()

@@ -1,4 +1,5 @@
 import system { FakeDisk }
+import ./drawings { Drawing }
 import ./line_solver { Mark }
 import ./model
 import ./pictures { Picture }
@@ -20,7 +21,7 @@ test "only the last hint says how the puzzle ends" {
 }
 
 fn expect_trail_matches_model(picture: Picture) {
-  var app = app_for(picture), known = picture.rows.map(row => row.map(_ => Mark.unknown))
+  var app = app_for(Drawing(picture)), known = picture.rows.map(row => row.map(_ => Mark.unknown))
   outcome = model.solve_by_trying(picture.rows)
   for index, hint in outcome.hints {
     frame = frame_after(edit app, if index == 0 { "t" } else { "\x1b[C" })
@@ -58,5 +59,5 @@ test "each step shows the model's hint, and just the cells told so far" (sample:
 }
 
 test "so does each step of a long trail, whether it's solved or stalls" {
-  expect_trail_matches_model(drawn(each(slow_to_solve, slow_to_stall)))
+  expect_trail_matches_model(drawn(each(slow_to_solve, slow_to_stall)).picture)
 }

@@ -62,7 +62,7 @@ fn grid_and_sidebar(app: App) {
     none => draw_picture(edit frame, app.shop)
   })
 
-  title = "{app.shop.puzzle.picture.width} × {app.shop.puzzle.picture.height}"
+  title = "{app.shop.puzzle.picture().width} × {app.shop.puzzle.picture().height}"
   sidebar.panel(title, () => match app.shown_hint {
     some(index) => trail_view.describe(app.shop.puzzle, index)
     none => sidebar.show(app.shop)
@@ -71,14 +71,14 @@ fn grid_and_sidebar(app: App) {
 
 // After a failure, drawing goes on under a warning, and the save is tried again.
 fn autosave(edit app: App) {
-  if not app.folder.needs_save(app.shop.puzzle.picture) { return }
+  if not app.folder.needs_save(app.shop.puzzle.drawing) { return }
   if ui.every("save", save_interval) { save(edit app) }
   if not app.save_warning.is_empty() { ui.text(app.save_warning, style: ui.theme().error) }
 }
 
 fn save(edit app: App) {
   app.save_warning.clear()
-  app.folder.save(app.shop.puzzle.picture) catch e { app.save_warning = "Not saved: {e}" }
+  app.folder.save(app.shop.puzzle.drawing) catch e { app.save_warning = "Not saved: {e}" }
   app.save_due = Clock.monotonic() + save_interval
 }
 
@@ -94,7 +94,7 @@ fn draw_picture(edit frame: Frame, shop: Workshop) {
   cursor = shop.cursor
   marked: [Line; 2] = [:row(cursor.y), :column(cursor.x)]
   canvas.draw(edit frame, shop.puzzle.given(), cursor, marked, cell => {
-    is_filled = shop.puzzle.picture.at(cell)
+    is_filled = shop.puzzle.picture().at(cell)
     if cell == cursor { return looks.of_cursor(is_filled) }
     match shop.search.fixes.find_where(fix => fix.cell == cell) {
       some(index) => looks.of_fix(is_filled, index + 1)

@@ -2,6 +2,7 @@ import colors { ColorSupport }
 import io
 import system { FakeDisk }
 import tasks
+import ./drawings { Drawing }
 import ./model
 import ./pictures { Picture }
 import ./puzzles { Puzzle }
@@ -13,7 +14,7 @@ with Fs, Disk, FileInfo, FileControl = FakeDisk.new()
 test "letters and arrows move, draw and drag alike" {
   var app = app_with("... ...")
   _ = screen_after(edit app, each("l LJhK", "\x1b[C \x1b[1;2C\x1b[1;2B\x1b[D\x1b[1;2A"))
-  expect app.shop.puzzle.picture == drawn("..# ..#")
+  expect app.shop.puzzle.drawing == drawn("..# ..#")
 }
 
 test "the clues and the open cells follow each stroke" {
@@ -60,7 +61,7 @@ test "on any terminal with colors, no two in the legend are alike" {
 }
 
 fn expect_cells_match_model(frame: Frame, shop: Workshop) {
-  picture = shop.puzzle.picture
+  picture = shop.puzzle.picture()
   rounds = model.solve_by_trying(picture.rows).rounds
   for y, row in screens.cell_looks(frame, picture) {
     for x, look in row {
@@ -114,14 +115,14 @@ fn column_clues_on(frame: Frame, picture: Picture) -> List<Text> {
 
 test "the cat's column clues stand apart, and none is cut short" {
   var app = app_for(samples.cat())
-  columns = column_clues_on(frame_after(edit app, each("", "t")), samples.cat())
+  columns = column_clues_on(frame_after(edit app, each("", "t")), samples.cat().picture)
   expect columns[1..7] == ["5 6", "2 2 8", "10", "3 9", "13", "2 2 5 1"]
   expect not columns.any(clue => clue.contains("…"))
 }
 
 test "a filled picture shows each column's clue by itself" {
   (width, height) = each((12, 12), (3, 100))
-  var app = app_for(grid.filled_by(width, height, _ => true))
+  var app = app_for(Drawing(grid.filled_by(width, height, _ => true)))
   screen = screen_after(edit app, "")
   below_grid = screen.lines()[1..].filter(line => not line.contains("██"))
   expect below_grid.sum(line => line.words().list().count(word => word == "{height}")) == width
@@ -144,12 +145,12 @@ test "after any strokes, the grid shows the model's clues and rounds" (
   sample: Sample,
   choices: [u8; 8],
 ) {
-  var app = app_for(sample.picture())
+  var app = app_for(Drawing(sample.picture()))
   keys = "hjklHJKL  [\{urn".char_list()  // The model is too slow for a picture that keeps growing.
   for choice in choices {
     _ = frame_after(edit app, "{keys[choice % keys.size]}")
     frame = frame_after_search(edit app)
-    expect_clues_match_model(frame, app.shop.puzzle.picture)
+    expect_clues_match_model(frame, app.shop.puzzle.picture())
     expect_cells_match_model(frame, app.shop)
   }
 }
@@ -157,7 +158,7 @@ test "after any strokes, the grid shows the model's clues and rounds" (
 test "brackets resize, and u and r undo and redo" {
   var app = app_with("##")
   _ = screen_after(edit app, "]]}[}\{uuur")
-  expect app.shop.puzzle.picture == drawn("##. ...")
+  expect app.shop.puzzle.drawing == drawn("##. ...")
   expect screen_after(edit app, "rrr").contains("Nothing to redo.")
   expect not screen_after(edit app, "l").contains("Nothing to redo.")
 }
@@ -166,7 +167,8 @@ type NearLimit = Int where 298 <= it <= 302
 
 test "a side grows only up to 300, and can always shrink" (start: NearLimit, grows: [Bool; 5]) {
   is_wide = each(true, false)
-  var app = app_for(if is_wide { pictures.blank(start, 1) } else { pictures.blank(1, start) })
+  var app =
+    app_for(Drawing(if is_wide { pictures.blank(start, 1) } else { pictures.blank(1, start) }))
   var side = Int(start)
   (grow, shrink, grow_other) = if is_wide { ("]", "[", "}") } else { ("}", "\{", "]") }
   _ = screen_after(edit app, grow_other)
@@ -229,10 +231,10 @@ test "drawing without a pause doesn't put off the save" {
 }
 
 test "nor does a long search" {
-  var app = app_for(grid.filled_by(30, 30, cell => cell.x == cell.y))
+  var app = app_for(Drawing(grid.filled_by(30, 30, cell => cell.x == cell.y)))
   var session = ui.Session.new((80, 24))
   expect screen_in_time(edit app, edit session, " ", 250ms).contains("Trying")
-  expect pictures.parse(saved()) == app.shop.puzzle.picture
+  expect drawings.parse(saved()) == app.shop.puzzle.drawing
 }
 
 test "a stroke is saved before Ctrl-Z suspends the program" {
@@ -249,7 +251,7 @@ test "however the keys come, none is handled while an old change is unsaved" (st
   var unsaved_for = 0ms
   keys = "  ]lLJ[urt?".char_list()
   for step in steps {
-    before = copy app.shop.puzzle.picture
+    before = copy app.shop.puzzle.drawing
     match step {
       :key(choice) | :slow_key(choice) => {
         _ = screen_in_time(edit app, edit session, "{keys[choice % keys.size]}", 0ms)
@@ -265,7 +267,7 @@ test "however the keys come, none is handled while an old change is unsaved" (st
       }
     }
 
-    if on_disk() == before or on_disk() == app.shop.puzzle.picture { unsaved_for = 0ms }
+    if on_disk() == before or on_disk() == app.shop.puzzle.drawing { unsaved_for = 0ms }
     if step is :slow_key(_) {
       _ = tasks.sleep(125ms)
       unsaved_for += 125ms
@@ -273,7 +275,7 @@ test "however the keys come, none is handled while an old change is unsaved" (st
   }
 }
 
-fn on_disk() -> Picture { app_with("... ...").shop.puzzle.picture }
+fn on_disk() -> Drawing { app_with("... ...").shop.puzzle.drawing }
 
 test "a warning stays until a save works, which needs no further stroke" {
   var app = app_with(".."), session = ui.Session.new((80, 24))
@@ -329,7 +331,7 @@ test "t steps through the hints, and shows only what they've told" {
 
   // Keys don't draw while the hints are on show.
   expect screen_after(edit app, " ut").contains("READY")
-  expect app.shop.puzzle.picture == drawn("##.# .#.. ###.")
+  expect app.shop.puzzle.drawing == drawn("##.# .#.. ###.")
 }
 
 test "t says so if there are no hints" {
@@ -341,7 +343,7 @@ test "? lists the keys, and the key that closes the list doesn't draw" {
   var app = app_with("..")
   expect screen_after(edit app, "?").contains("narrower, wider, shorter, taller")
   expect not screen_after(edit app, " ").contains("narrower")
-  expect app.shop.puzzle.picture == drawn("..")
+  expect app.shop.puzzle.drawing == drawn("..")
 }
 
 test "whatever is pressed, READY is on the screen only for a ready drawing" (choices: List<u8>) {
@@ -351,7 +353,7 @@ test "whatever is pressed, READY is on the screen only for a ready drawing" (cho
     session.send_keys("{keys[choice % keys.size]}")
     session.advance(search_pause)
     frame = session.render((edit provider) => with ui.View = edit provider { show(edit app) })
-    is_ready = Puzzle(app.shop.puzzle.picture).verdict() is :ready
+    is_ready = Puzzle(app.shop.puzzle.drawing).verdict() is :ready
     expect frame.text().contains("READY") == (is_ready and app.shown_hint is none)
   }
 }

@@ -1,8 +1,8 @@
 // The puzzle that's being drawn, and what the setter can do to it. This knows nothing of the
 // screen.
+import ./drawings { Drawing }
 import ./fixes { Search }
 import ./grid { Cell, Side }
-import ./pictures { Picture }
 import ./puzzles { Puzzle }
 
 // A search solves about this many cells at a time, which takes some 10 ms, so keys stay prompt.
@@ -18,8 +18,8 @@ pub table Direction | dx: Int | dy: Int {
   down              | 0       | 1
 }
 
-// A picture to go back or forward to, and where the cursor was.
-pub data Version { picture: Frozen<Picture>, cursor: Cell }
+// A drawing to go back or forward to, and where the cursor was.
+pub data Version { drawing: Frozen<Drawing>, cursor: Cell }
 
 pub type Workshop {
   pub readonly puzzle: Frozen<Puzzle>,
@@ -28,32 +28,32 @@ pub type Workshop {
   past: List<Version> = [],
   undone: List<Version> = [],
 }
-  claim @puzzle.picture.has(@cursor)
-  claim every version in @past { version.picture.has(version.cursor) }
-  claim every version in @undone { version.picture.has(version.cursor) }
+  claim @puzzle.picture().has(@cursor)
+  claim every version in @past { version.drawing.picture.has(version.cursor) }
+  claim every version in @undone { version.drawing.picture.has(version.cursor) }
   // Suggestions are never left over from an earlier drawing.
   claim @search.puzzle == @puzzle
   // Whatever replaces the drawing keeps the old one, a single undo or redo away.
   claim every method {
-    was = old @puzzle.picture
-    @puzzle.picture == was or ends_with(@past, was) or ends_with(@undone, was)
+    was = old @puzzle.drawing
+    @puzzle.drawing == was or ends_with(@past, was) or ends_with(@undone, was)
   }
   // Only undo shortens the history. Anything else that changes the drawing adds the old one to it.
   claim every method except [undo] {
     (@puzzle == old @puzzle and @past == old @past)
-      or adds_one(old @past, @past, old @puzzle.picture)
+      or adds_one(old @past, @past, old @puzzle.drawing)
   }
 
-spec fn adds_one(shorter: [Version], longer: [Version], picture: Picture) -> Bool {
-  ends_with(longer, picture) and longer[..longer.size - 1] == shorter
+spec fn adds_one(shorter: [Version], longer: [Version], drawing: Drawing) -> Bool {
+  ends_with(longer, drawing) and longer[..longer.size - 1] == shorter
 }
 
-spec fn ends_with(versions: [Version], picture: Picture) -> Bool {
-  versions.last() is some(last) and last.picture.value == picture
+spec fn ends_with(versions: [Version], drawing: Drawing) -> Bool {
+  versions.last() is some(last) and last.drawing.value == drawing
 }
 
-pub fn Workshop.new(take picture: Picture) -> Workshop {
-  puzzle = Frozen.of(Puzzle(picture))
+pub fn Workshop.new(take drawing: Drawing) -> Workshop {
+  puzzle = Frozen.of(Puzzle(drawing))
   cursor = Cell { x: 0, y: 0 }
   Workshop { puzzle, search: Search(puzzle, cursor), cursor }
 }
@@ -61,47 +61,47 @@ pub fn Workshop.new(take picture: Picture) -> Workshop {
 // The cursor stops at the edges.
 pub fn Workshop.move(edit self, direction: Direction) {
   next = Cell { x: @cursor.x + direction.dx, y: @cursor.y + direction.dy }
-  if @puzzle.picture.has(next) { @cursor = next }
+  if @puzzle.picture().has(next) { @cursor = next }
 }
 
 pub fn Workshop.toggle(edit self) {
   // This is the very change that a suggestion for the cursor's cell has tried.
-  claim @puzzle.value == Puzzle(pictures.toggled(old @puzzle.picture, old @cursor))
+  claim @puzzle.value == Puzzle((old @puzzle.drawing).with_ink_toggled(old @cursor))
 
-  @change_to(pictures.toggled(@puzzle.picture, @cursor))
+  @change_to(@puzzle.drawing.with_ink_toggled(@cursor))
 }
 
 // Moves, and makes the cell there match the one that the cursor left.
 pub fn Workshop.drag(edit self, direction: Direction) {
-  ink = @puzzle.picture.at(@cursor)
+  ink = @puzzle.picture().at(@cursor)
   @move(direction)
-  if @puzzle.picture.at(@cursor) != ink { @toggle() }
+  if @puzzle.picture().at(@cursor) != ink { @toggle() }
 }
 
 // Moves the right or the bottom edge by one cell, unless that would leave no cells. Returns false
 // if it would grow a side past the limit.
 pub fn Workshop.move_edge(edit self, direction: Direction) -> Bool {
-  claim @puzzle.picture.width <= max(old @puzzle.picture.width, 300)
-  claim @puzzle.picture.height <= max(old @puzzle.picture.height, 300)
+  claim @puzzle.picture().width <= max(old @puzzle.picture().width, 300)
+  claim @puzzle.picture().height <= max(old @puzzle.picture().height, 300)
   claim result or self == old self
 
-  width = Side.of(@puzzle.picture.width + direction.dx) else return true
-  height = Side.of(@puzzle.picture.height + direction.dy) else return true
+  width = Side.of(@puzzle.picture().width + direction.dx) else return true
+  height = Side.of(@puzzle.picture().height + direction.dy) else return true
   if direction is :right and width > max_side { return false }
   if direction is :down and height > max_side { return false }
-  @change_to(pictures.resized(@puzzle.picture, width, height))
+  @change_to(@puzzle.drawing.resized(width, height))
   true
 }
 
 // Returns false if there's nothing to undo.
 pub fn Workshop.undo(edit self) -> Bool {
   claim result == (old @past.size > 0)
-  claim if result { adds_one(@past, old @past, @puzzle.picture) } else { self == old self }
-  claim if result { adds_one(old @undone, @undone, old @puzzle.picture) }
+  claim if result { adds_one(@past, old @past, @puzzle.drawing) } else { self == old self }
+  claim if result { adds_one(old @undone, @undone, old @puzzle.drawing) }
 
   version = @past.pop() else return false
   @undone.push(@current_version())
-  @puzzle = Frozen.of(Puzzle(version.picture.value))
+  @puzzle = Frozen.of(Puzzle(version.drawing.value))
   @cursor = version.cursor
   @search = Search(@puzzle, @cursor)
   true
@@ -110,11 +110,11 @@ pub fn Workshop.undo(edit self) -> Bool {
 // Returns false if there's nothing to redo.
 pub fn Workshop.redo(edit self) -> Bool {
   claim result == (old @undone.size > 0)
-  claim if result { adds_one(@undone, old @undone, @puzzle.picture) } else { self == old self }
+  claim if result { adds_one(@undone, old @undone, @puzzle.drawing) } else { self == old self }
 
   version = @undone.pop() else return false
   @past.push(@current_version())
-  @puzzle = Frozen.of(Puzzle(version.picture.value))
+  @puzzle = Frozen.of(Puzzle(version.drawing.value))
   @cursor = version.cursor
   @search = Search(@puzzle, @cursor)
   true
@@ -122,7 +122,7 @@ pub fn Workshop.redo(edit self) -> Bool {
 
 // Gives the search one short turn.
 pub fn Workshop.think(edit self) {
-  @search.advance(cells_per_turn.ceil_div(@puzzle.picture.width * @puzzle.picture.height))
+  @search.advance(cells_per_turn.ceil_div(@puzzle.picture().width * @puzzle.picture().height))
 }
 
 // Moves to the best suggestion, or from one suggestion to the next. Returns false if there's none.
@@ -134,13 +134,14 @@ pub fn Workshop.visit_next_fix(edit self) -> Bool {
 }
 
 fn Workshop.current_version(self) -> Version {
-  Version { picture: Frozen.of(@puzzle.picture), cursor: @cursor }
+  Version { drawing: Frozen.of(@puzzle.drawing), cursor: @cursor }
 }
 
-fn Workshop.change_to(edit self, take picture: Picture) {
+fn Workshop.change_to(edit self, take drawing: Drawing) {
   @past.push(@current_version())
   @undone.clear()
+  picture = drawing.picture
   @cursor = Cell { x: min(@cursor.x, picture.width - 1), y: min(@cursor.y, picture.height - 1) }
-  @puzzle = Frozen.of(Puzzle(picture))
+  @puzzle = Frozen.of(Puzzle(drawing))
   @search = Search(@puzzle, @cursor)
 }

@@ -11,18 +11,32 @@ test "a stroke updates the clues and the verdict at once" {
 test "dragging draws from a filled cell, and erases from an empty one" {
   var shop = Workshop(drawn("#.. .##"))
   for direction in [Direction.right, :right, :right] { shop.drag(direction) }
-  expect shop.puzzle.picture == drawn("### .##")
+  expect shop.puzzle.drawing == drawn("### .##")
   for direction in [Direction.down, :left, :left] { shop.move(direction) }
   shop.drag(:right)
-  expect shop.puzzle.picture == drawn("### ..#")
+  expect shop.puzzle.drawing == drawn("### ..#")
 }
 
 test "cropping brings the cursor in, stops at one cell, and can be undone" {
   var shop = Workshop(drawn(".#"))
   shop.move(:right)
   for direction in [Direction.left, :left, :up] { expect shop.move_edge(direction) }
-  expect shop.puzzle.picture == drawn(".") and shop.cursor == Cell { x: 0, y: 0 }
-  expect shop.undo() and shop.puzzle.picture == drawn(".#") and not shop.undo()
+  expect shop.puzzle.drawing == drawn(".") and shop.cursor == Cell { x: 0, y: 0 }
+  expect shop.undo() and shop.puzzle.drawing == drawn(".#") and not shop.undo()
+}
+
+test "drawing on a starting cell changes what it tells, and dragging copies only the ink" {
+  var shop = Workshop(drawn("x.x"))
+  shop.toggle()
+  for _ in 0..2 { shop.drag(:right) }
+  expect shop.puzzle.drawing == drawn("@#@")
+}
+
+test "cropping removes starting cells, and only undo brings them back" {
+  var shop = Workshop(drawn("#. .@"))
+  expect shop.move_edge(:left) and shop.puzzle.drawing == drawn("# .")
+  expect shop.move_edge(:right) and shop.puzzle.drawing == drawn("#. ..")
+  expect shop.undo() and shop.undo() and shop.puzzle.drawing == drawn("#. .@")
 }
 
 test "a new stroke leaves nothing to redo" {
@@ -70,7 +84,7 @@ test "undo goes back through every drawing, and redo returns" (
   sample: Sample,
   actions: List<Action>,
 ) {
-  var shop = Workshop(sample.picture()), seen: List<Picture> = [sample.picture()]
+  var shop = Workshop(sample.drawing()), seen: List<Drawing> = [sample.drawing()]
   for action in actions {
     match action {
       :move(direction) => shop.move(direction)
@@ -81,14 +95,14 @@ test "undo goes back through every drawing, and redo returns" (
       :visit => _ = shop.visit_next_fix()
     }
 
-    if seen.last() != shop.puzzle.picture { seen.push(shop.puzzle.picture) }
+    if seen.last() != shop.puzzle.drawing { seen.push(shop.puzzle.drawing) }
   }
 
-  for picture in reverse seen[..seen.size - 1] {
-    expect shop.undo() and shop.puzzle.picture == picture
+  for drawing in reverse seen[..seen.size - 1] {
+    expect shop.undo() and shop.puzzle.drawing == drawing
   }
 
   expect not shop.undo()
-  for picture in seen[1..] { expect shop.redo() and shop.puzzle.picture == picture }
+  for drawing in seen[1..] { expect shop.redo() and shop.puzzle.drawing == drawing }
   expect not shop.redo()
 }

@@ -2,9 +2,9 @@
 part of puzzles
 
 proof fn board_agrees_with_picture(puzzle: Puzzle) {
-  claim every y, row in puzzle.picture.rows { agrees(row, puzzle.deduction.board.rows[y]) }
+  claim every y, row in puzzle.picture().rows { agrees(row, puzzle.deduction.board.rows[y]) }
 
-  prove every y, row in puzzle.picture.rows { agrees(row, puzzle.deduction.board.rows[y]) } by {
+  prove every y, row in puzzle.picture().rows { agrees(row, puzzle.deduction.board.rows[y]) } by {
     prove every x, is_filled in row { puzzle.deduction.board.rows[y][x].allows(is_filled) } by {
       mark_is_true(puzzle, Cell { x, y })
     }
@@ -12,10 +12,10 @@ proof fn board_agrees_with_picture(puzzle: Puzzle) {
 }
 
 proof fn mark_is_true(puzzle: Puzzle, cell: Cell) {
-  require puzzle.picture.has(cell)
-  claim puzzle.deduction.board.rows[cell.y][cell.x].allows(puzzle.picture.rows[cell.y][cell.x])
+  require puzzle.picture().has(cell)
+  claim puzzle.deduction.board.rows[cell.y][cell.x].allows(puzzle.picture().rows[cell.y][cell.x])
 
-  solver.hints_are_true(puzzle.deduction.given, puzzle.deduction.hints, puzzle.picture)
+  solver.hints_are_true(puzzle.deduction.given, puzzle.deduction.hints, puzzle.picture())
 }
 
 proof fn only_gaps_have_no_runs(cells: [Bool]) {
@@ -26,7 +26,7 @@ proof fn only_gaps_have_no_runs(cells: [Bool]) {
 
 // Any other cell is in an empty line. That leaves the lone cell as the only place for its run.
 proof fn settles_around_lone_cell(puzzle: Puzzle, lone: Cell, cell: Cell) {
-  require fills_at_most(puzzle.picture, lone), puzzle.picture.has(cell)
+  require fills_at_most(puzzle.picture(), lone), puzzle.picture().has(cell)
   decreases if cell == lone { 1 } else { 0 }
   claim puzzle.deduction.board.rows[cell.y][cell.x] is not :unknown
 

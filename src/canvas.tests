@@ -1,11 +1,12 @@
 import random
+import ./drawings { Drawing }
 import ./pictures { Picture }
 import ./samples { Sample, drawn }
 import ./screens { clue_text }
 
 fn painted(picture: Picture, size: (Int, Int), focus: Cell) -> List<Text> {
   var frame = Frame.new(size)
-  draw(edit frame, clues.for_picture(picture), focus, [], cell => Look {
+  draw(edit frame, clues.for_drawing(Drawing(picture)), focus, [], cell => Look {
     glyph: if cell == focus { "[]" } else if picture.at(cell) { "##" } else { " ." },
     style: Style {},
   })
@@ -111,7 +112,7 @@ test "at any size and scroll, column clues are whole and apart, and drop only to
   focus = Cell { x: rng.below(picture.width), y: rng.below(height) }
   var frame = Frame.new((margin + each(1, 2, 3 + rng.below(40)), 2 + rng.below(30)))
   var xs = List<Int>(), ys = List<Int>()
-  draw(edit frame, clues.for_picture(picture), focus, [:column(focus.x)], cell => {
+  draw(edit frame, clues.for_drawing(Drawing(picture)), focus, [:column(focus.x)], cell => {
     xs.push_unique(cell.x)
     ys.push_unique(cell.y)
     Look { glyph: "##", style: Style {} }

@@ -1,10 +1,10 @@
 // Where deduction stalls, looks for a single cell that the setter could change to help it on.
 // Each try solves the whole puzzle again, so the search can be run a little at a time.
+import ./clues { Board }
 import ./drawings { Drawing }
 import ./grid { Cell }
 import ./pictures
 import ./puzzles { Puzzle }
-import ./solver { Board }
 
 // More than this would clutter the picture.
 const max_fixes = 5

@@ -3,19 +3,9 @@
 // The clue is spelled out as a pattern, with one gap around each run, so 2 1 becomes ".##.#.". To
 // fill the line is to walk along the pattern, one place for each cell, lingering only on gaps. A
 // cell is settled if every walk that fits the known cells gives it the same value.
-import ./clues { Clue, ends_filled, runs }
+import ./clues { Clue, Mark, ends_filled, runs }
 
 part proofs/line_solver, proofs/line_solver_exhausts
-
-pub type Mark = unknown | filled | empty
-
-pub fn Mark.allows(self, is_filled: Bool) -> Bool {
-  match self {
-    :unknown => true
-    :filled => is_filled
-    :empty => not is_filled
-  }
-}
 
 pub spec fn agrees(filling: [Bool], marks: [Mark]) -> Bool {
   filling.size == marks.size and every at, mark in marks {

@@ -1,6 +1,6 @@
 // A slow and obvious solver to test the real one against. It calls none of the real one's code.
+import ./clues { Mark }
 import ./grid { Line }
-import ./line_solver { Mark }
 import ./solver { Hint }
 
 pub fn all_fillings(size: Int) -> List<List<Bool>> {

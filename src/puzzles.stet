@@ -10,15 +10,16 @@ import ./solver { Deduction }
 part proofs/puzzles
 
 pub type Puzzle { pub readonly drawing: Drawing, pub readonly deduction: Deduction }
-  // The clues always match the drawing exactly.
+  // The clues and the starting cells always match the drawing exactly.
   claim clues.describe(@deduction.given, @drawing.picture)
+  claim clues.has_starts_of(@deduction.given, @drawing)
   // Deduction has gone as far as it can.
   claim every line: Line { @deduction.has_exhausted(line) }
 
 pub fn Puzzle.new(take drawing: Drawing) -> Puzzle {
   claim result.drawing == old drawing
 
-  deduction = solver.solve(clues.for_picture(drawing.picture))
+  deduction = solver.solve(clues.for_drawing(drawing))
   Puzzle { drawing, deduction }
 }
 

@@ -1,14 +1,16 @@
-// The text that testers are sent: an empty grid with its clues, and then the trail of hints.
-import ./clues { Clues }
-import ./line_solver { Mark }
+// The text that testers are sent: the clues and the starting cells, and then the trail of hints.
+import ./clues { Clues, Mark }
 import ./puzzles { Puzzle }
 import ./solver { Hint }
 
 pub fn to_text(puzzle: Puzzle) -> Text {
   var text = "Nonogram, {puzzle.picture().width} wide and {puzzle.picture().height} tall\n"
-  text.add("{status(puzzle)}\n\n{empty_grid(puzzle.given())}\n")
-  text.add("HINTS: read no further than you need.\n")
-  text.add("Each follows from its line's clue and the hints before it.\n")
+  text.add("{status(puzzle)}\n\n{starting_grid(puzzle.given())}")
+  has_starts = puzzle.drawing.start_count() > 0
+  if has_starts { text.add("Starting cells: # is filled, x is empty.\n") }
+  text.add("\nHINTS: read no further than you need.\n")
+  grounds = if has_starts { "its line's clue, the starting cells" } else { "its line's clue" }
+  text.add("Each follows from {grounds} and the hints before it.\n")
   text.add("Rows count from the top, and columns from the left.\n\n")
   for index, hint in puzzle.deduction.hints {
     text.add("{index + 1}. {hint_text(puzzle.given(), hint)}\n")
@@ -27,7 +29,7 @@ fn status(puzzle: Puzzle) -> Text {
 }
 
 // The clues go above and to the left, where solvers expect them.
-fn empty_grid(given: Clues) -> Text {
+fn starting_grid(given: Clues) -> Text {
   rows = given.rows.map(clue => clues.numbers(clue).join(" "))
   columns = given.columns.map(clue => clues.numbers(clue))
   margin = widest(rows)
@@ -42,9 +44,18 @@ fn empty_grid(given: Clues) -> Text {
   }
 
   text.add("{"-".repeat(margin)}-+{"-".repeat(cell_width * columns.size)}\n")
-  blank_row = "_".pad_start(cell_width).repeat(columns.size)
-  for row in rows { text.add("{row.pad_start(margin)} |{blank_row}\n") }
+  for y, row in rows {
+    cells = given.start.rows[y].map(mark => symbol(mark).pad_start(cell_width))
+    text.add("{row.pad_start(margin)} |{cells.join("")}\n")
+  }
+
   text
+}
+
+table symbol(mark: Mark) -> Str {
+  :unknown => "_"
+  :filled  => "#"
+  :empty   => "x"
 }
 
 fn widest(texts: [Text]) -> Size { largest(texts.map(text => text.size)) }

@@ -33,8 +33,23 @@ test "any other says that it isn't ready" {
   expect sheet_of(".. ..").lines()[1] == "NOT READY: nothing is drawn."
 }
 
+test "starting cells are in the grid, and the words below it explain them" {
+  expect sheet_of("@. x#").lines()[3..12] == [
+    "  | 1 1",
+    "--+----",
+    "1 | # _",
+    "1 | x _",
+    "Starting cells: # is filled, x is empty.",
+    "",
+    "HINTS: read no further than you need.",
+    "Each follows from its line's clue, the starting cells and the hints before it.",
+    "Rows count from the top, and columns from the left.",
+  ]
+}
+
 test "columns widen for a long run" {
   expect sheet_of("#. ".repeat(10)).lines()[3..6] == ["  | 10  0", "--+------", "1 |  _  _"]
+  expect sheet_of("@x ".repeat(10)).lines()[5] == "1 |  #  x"
 }
 
 expect ranges([0, 2, 3, 4, 9, 10]) == "1, 3-5, 10-11"

@@ -1,13 +1,10 @@
 // Solves a puzzle from its clues alone, one line at a time, and never guesses.
-import ./clues { Clues }
+import ./clues { Board, Clues, Mark }
 import ./grid { Cell, Grid, Line }
-import ./line_solver { Mark, follows, is_exhausted }
+import ./line_solver { follows, is_exhausted }
 import ./pictures { Picture }
 
 part proofs/solver
-
-// What's known about each cell.
-pub type Board = Grid<Mark>
 
 // One step of a solution. A round looks at the rows and then the columns, and the first is 1.
 pub data Hint { line: Line, round: Int, before: List<Mark>, after: List<Mark> }

@@ -1,7 +1,8 @@
+import ./drawings { Drawing }
 import ./model
 import ./samples { Sample, drawn, slow_to_solve, slow_to_stall }
 
-fn solved(rows: Str) -> Deduction { solve(clues.for_picture(drawn(rows).picture)) }
+fn solved(rows: Str) -> Deduction { solve(clues.for_drawing(drawn(rows))) }
 
 test "hints come in order: rows, then columns, then the next round" {
   deduction = solved("##. .## ..#")
@@ -25,7 +26,7 @@ test "a puzzle with one solution can still need a guess" {
 }
 
 fn expect_same_as_model(picture: Picture) {
-  deduction = solve(clues.for_picture(picture))
+  deduction = solve(clues.for_drawing(Drawing(picture)))
   expected = model.solve_by_trying(picture.rows)
   expect deduction.board.rows == expected.known and deduction.hints == expected.hints
   expect deduction.rounds_found(deduction.hints.size).rows == expected.rounds
@@ -44,13 +45,13 @@ test "it keeps to the slow model over many rounds" {
 
 test "a staircase beside a wall is solved a step in each round, however long it is" {
   stairs = grid.filled_by(122, 120, cell => cell.x == 0 or cell.x - cell.y is 1..=2)
-  deduction = solve(clues.for_picture(stairs))
+  deduction = solve(clues.for_drawing(Drawing(stairs)))
   expect deduction.is_complete() and deduction.round_count() == 119
 }
 
 test "each hint starts from the hints before it, and adds something" (sample: Sample) {
   picture = sample.picture()
-  deduction = solve(clues.for_picture(picture))
+  deduction = solve(clues.for_drawing(Drawing(picture)))
   var board = grid.filled_by(picture.width, picture.height, _ => Mark.unknown)
   for hint in deduction.hints {
     expect hint.before == board.line(hint.line) and hint.after != hint.before

@@ -1,6 +1,6 @@
 import system { FakeDisk }
+import ./clues { Mark }
 import ./drawings { Drawing }
-import ./line_solver { Mark }
 import ./model
 import ./pictures { Picture }
 import ./samples { Sample, drawn, slow_to_solve, slow_to_stall }

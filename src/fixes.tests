@@ -1,5 +1,4 @@
 import ./model
-import ./pictures { Picture }
 import ./samples { Sample, drawn }
 
 const corner = Cell { x: 0, y: 0 }
@@ -27,12 +26,12 @@ test "only open cells and their neighbors are tried" {
   expect middle.size == 16 and middle.all(cell => cell.x is 1..=4 and cell.y is 1..=4)
 }
 
-fn model_open_count(rows: [List<Bool>]) -> Int { model.solve_by_trying(rows).open_count() }
+fn model_open_count(drawing: Drawing) -> Int { model.solve_by_trying(drawing).open_count() }
 
 // The cells that the model leaves open, and the eight around each.
-fn model_nearby(picture: Picture) -> Set<Cell> {
+fn model_nearby(drawing: Drawing) -> Set<Cell> {
   var cells = Set<Cell>()
-  for y, row in model.solve_by_trying(picture.rows).known {
+  for y, row in model.solve_by_trying(drawing).known {
     for x, mark in row {
       if mark is not :unknown { continue }
       for around in 0..9 {
@@ -41,26 +40,24 @@ fn model_nearby(picture: Picture) -> Set<Cell> {
     }
   }
 
-  cells.retain(cell => picture.has(cell))
+  cells.retain(cell => drawing.picture.has(cell))
   cells
 }
 
 test "each nearby cell is tried once, outward from the cursor" (sample: Sample, x: u8, y: u8) {
   focus = Cell { x: x % sample.width, y: y % sample.height }
-  order = search_of(Drawing(sample.picture()), focus).waiting.reversed()
-  nearby = model_nearby(sample.picture())
+  order = search_of(sample.drawing(), focus).waiting.reversed()
+  nearby = model_nearby(sample.drawing())
   expect Set.of(order) == nearby and order.size == nearby.size
   expect order.map(cell => (cell.x - focus.x).abs() + (cell.y - focus.y).abs()).is_sorted()
 }
 
 test "it suggests the five nearby changes that most help the slow model" (seed: u64) {
-  picture = Sample { width: 5, height: 4, seed }.picture()
-  var search = search_of(Drawing(picture)), expected = List<Fix>()
-  open_now = model_open_count(picture.rows)
+  drawing = Sample { width: 5, height: 4, seed }.drawing()
+  var search = search_of(drawing), expected = List<Fix>()
+  open_now = model_open_count(drawing)
   for cell in reverse search.waiting {
-    var rows = copy picture.rows
-    rows[cell.y][cell.x] = not rows[cell.y][cell.x]
-    open_count = model_open_count(rows)
+    open_count = model_open_count(samples.redrawn(drawing, cell))
     if open_count < open_now { expected.push(Fix { cell, open_count }) }
   }
 

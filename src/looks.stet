@@ -1,6 +1,7 @@
 // The glyphs and colors that say how a solver would fare with each cell.
 import extra/tui { Color, Style }
 import ./canvas { Look }
+import ./solver
 
 // The bands are fixed, so that a color means the same from one stroke or puzzle to the next.
 // These stay different on a terminal with 16 colors, which shows the nearest that it has.
@@ -18,8 +19,13 @@ pub const guess_style = Style { color: :red, bold: true }
 pub fn of_cell(is_filled: Bool, round: Int?) -> Look {
   found_in = round
     else return Look { glyph: if is_filled { "▒▒" } else { " ?" }, style: guess_style }
+  if found_in == solver.start_round { return of_start(is_filled) }
   band = Band.all.last_where(band => band.first_round <= found_in) else panic("rounds start at 1")
   Look { glyph: if is_filled { "██" } else { " ·" }, style: Style { color: band.color } }
+}
+
+pub fn of_start(is_filled: Bool) -> Look {
+  Look { glyph: if is_filled { "@@" } else { " x" }, style: Style { bold: true } }
 }
 
 pub fn of_cursor(is_filled: Bool) -> Look {

@@ -1,5 +1,6 @@
 // A slow and obvious solver to test the real one against. It calls none of the real one's code.
 import ./clues { Mark }
+import ./drawings { Drawing }
 import ./grid { Line }
 import ./solver { Hint }
 
@@ -31,18 +32,29 @@ pub fn deduce_by_trying(truth: [Bool], known: [Mark]) -> List<Mark> {
   })
 }
 
-// `known` has the rows of what's known at the end, and `rounds` says when each cell was found.
+// `known` has the rows of what's known at the end, and `rounds` says when each cell was found,
+// which is 0 for a starting cell.
 pub data Outcome { known: List<List<Mark>>, rounds: List<List<Int?>>, hints: List<Hint> = [] }
 
 pub fn Outcome.open_count(self) -> Int { @known.sum(row => row.count(mark => mark is :unknown)) }
 
-// Each round goes over every row and then every column, until one changes nothing.
-pub fn solve_by_trying(truth: [List<Bool>]) -> Outcome {
+// The starting cells are known at first. Each round goes over every row and then every column,
+// until one changes nothing.
+pub fn solve_by_trying(drawing: Drawing) -> Outcome {
+  truth = drawing.picture.rows
   (width, height) = (truth[0].size, truth.size)
   var round = 0
   var outcome = Outcome {
     known: List.filled(height, List.filled(width, Mark.unknown)),
     rounds: List.filled(height, List<Int?>.filled(width, none)),
+  }
+
+  for y, row in drawing.starts.rows {
+    for x, is_start in row {
+      if is_start {
+        (outcome.known[y][x], outcome.rounds[y][x]) = (mark_for(truth[y][x]), 0)
+      }
+    }
   }
 
   loop {

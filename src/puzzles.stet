@@ -26,7 +26,7 @@ pub fn Puzzle.new(take drawing: Drawing) -> Puzzle {
 pub type Verdict = blank | stalled | ready
 
 pub fn Puzzle.verdict(self) -> Verdict {
-  // It's ready just when something is drawn, and the hints settle every cell.
+  // It's ready just when something is drawn, and each cell is told at the start or by a hint.
   claim (result is :ready) == (not pictures.is_blank(@picture()) and settles_all(self))
 
   if pictures.is_blank(@picture()) {
@@ -41,7 +41,7 @@ pub fn Puzzle.verdict(self) -> Verdict {
 spec fn settles_all(puzzle: Puzzle) -> Bool {
   every y in 0..puzzle.picture().height {
     every x in 0..puzzle.picture().width {
-      solver.told(puzzle.deduction.hints, Cell { x, y }) is not :unknown
+      solver.told(puzzle.deduction.given, puzzle.deduction.hints, Cell { x, y }) is not :unknown
     }
   }
 }

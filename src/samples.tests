@@ -1,7 +1,7 @@
 // Drawings for the other tests.
 import random
 import ./drawings { Drawing }
-import ./grid
+import ./grid { Cell }
 import ./pictures { Picture }
 
 pub type SmallSide = Int where 1 <= it <= 7
@@ -30,6 +30,14 @@ pub fn Sample.drawing(self) -> Drawing {
 // Reads a drawing whose rows are separated by spaces.
 pub fn drawn(rows: Str) -> Drawing {
   drawings.parse(rows.replace(" ", "\n")) catch e { panic("a test's picture is wrong: {e}") }
+}
+
+// Fills or clears one cell by editing the drawing's text, which keeps a starting cell one.
+pub fn redrawn(drawing: Drawing, cell: Cell) -> Drawing {
+  var text = drawings.to_text(drawing).into_bytes()
+  edit symbol = text[cell.y * (drawing.picture.width + 1) + cell.x]
+  symbol = ".#x@"["#.@x".find(symbol) else panic("{cell} isn't in the drawing")]
+  drawn(text.utf8_lossy())
 }
 
 // Random pictures seldom take many rounds. The first of these takes 10, and the second stalls in 9.

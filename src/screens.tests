@@ -54,6 +54,10 @@ pub table color_of_round(round: Int) -> Color {
 }
 
 pub fn found_look(is_filled: Bool, round: Int) -> Look {
+  if round == 0 {
+    return Look { glyph: if is_filled { "@@" } else { " x" }, style: Style { bold: true } }
+  }
+
   Look { glyph: if is_filled { "██" } else { " ·" }, style: Style { color: color_of_round(round) } }
 }
 

@@ -6,6 +6,7 @@ import ./fixes { Search }
 import ./grid { Cell, Line }
 import ./looks { Band }
 import ./puzzles { Puzzle }
+import ./solver
 import ./workshop { Workshop }
 
 const muted = Style { dim: true }
@@ -85,7 +86,12 @@ fn legend() {
 }
 
 fn cell_round(puzzle: Puzzle, cell: Cell) {
-  found = puzzle.deduction.round_found(cell).map(round => "round {round}") else "never found"
+  found = match puzzle.deduction.round_found(cell) {
+    some(round) if round == solver.start_round => "at start"
+    some(round) => "round {round}"
+    none => "never found"
+  }
+
   ui.label("Cell {cell.y + 1},{cell.x + 1}: {found}")
 }
 

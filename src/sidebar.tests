@@ -8,39 +8,40 @@ import ./view { App }
 
 with Fs, Disk, FileInfo, FileControl = FakeDisk.new()
 
-fn verdict_by_model(rows: [List<Bool>]) -> Text {
-  if rows.all(row => not row.has(true)) { return "BLANK Space fills a cell." }
-  outcome = model.solve_by_trying(rows)
+fn verdict_by_model(drawing: Drawing) -> Text {
+  if drawing.picture.rows.all(row => not row.has(true)) { return "BLANK Space fills a cell." }
+  outcome = model.solve_by_trying(drawing)
   if outcome.open_count() > 0 {
     return "NEEDS A GUESS {outcome.open_count()} cells left open"
   }
 
-  rounds = outcome.hints[outcome.hints.size - 1].round
+  rounds = outcome.hints.last()?.round else 0
   "READY {outcome.hints.size.with_noun("hint", "hints")}, {rounds.with_noun("round", "rounds")}"
 }
 
 test "the verdict and its counts are the model's" (sample: Sample) {
-  var app = app_for(Drawing(sample.picture()))
-  expect sidebar_of(frame_after(edit app, ""))[0] == verdict_by_model(sample.picture().rows)
+  var app = app_for(sample.drawing())
+  expect sidebar_of(frame_after(edit app, ""))[0] == verdict_by_model(sample.drawing())
 }
 
 test "a ready puzzle says how many rounds it takes, and has no suggestions" {
   var app = app_with(slow_to_solve)
   paragraphs = sidebar_of(frame_after_search(edit app))
   expect paragraphs[0].ends_with(" hints, 10 rounds")
-  round =
-    model.solve_by_trying(app.shop.puzzle.picture().rows).rounds[0][0] else panic("it's ready")
+  round = model.solve_by_trying(app.shop.puzzle.drawing).rounds[0][0] else panic("it's ready")
   expect paragraphs[2..] == ["Cell 1,1: round {round} Row 1: 1 Column 1: 2 1"]
 }
 
 test "the round and the full clues are those of the cursor's cell" (sample: Sample, x: u8, y: u8) {
-  var app = app_for(Drawing(sample.picture())), rows = sample.picture().rows
+  var app = app_for(sample.drawing())
   (across, down) = (x % sample.width, y % sample.height)
   frame = frame_after(edit app, "{"l".repeat(across)}{"j".repeat(down)} ")
-  rows[down][across] = not rows[down][across]
+  drawing = samples.redrawn(sample.drawing(), Cell { x: across, y: down })
+  rows = drawing.picture.rows
   row_clue = "Row {down + 1}: {clue_text(rows[down])}"
   column_clue = "Column {across + 1}: {clue_text(rows.map(row => row[across]))}"
-  found = match model.solve_by_trying(rows).rounds[down][across] {
+  found = match model.solve_by_trying(drawing).rounds[down][across] {
+    some(0) => "at start"
     some(round) => "round {round}"
     none => "never found"
   }
@@ -73,19 +74,19 @@ fn expect_suggestions_come_true(edit app: App) {
   for index, said in suggestions_on_screen(edit app) {
     var trial = copy app
     frame = frame_after(edit trial, "{keys_to_reach(said)} ")
-    (rows, cell) = (trial.shop.puzzle.picture().rows, trial.shop.cursor)
+    (drawing, cell) = (trial.shop.puzzle.drawing, trial.shop.cursor)
     verdict_shown = sidebar_of(frame)[0]
-    expect verdict_shown == verdict_by_model(rows)
+    expect verdict_shown == verdict_by_model(drawing)
 
-    action = if rows[cell.y][cell.x] { "+{index + 1} fill" } else { "-{index + 1} clear" }
-    open_count = model.solve_by_trying(rows).open_count()
+    action = if drawing.picture.at(cell) { "+{index + 1} fill" } else { "-{index + 1} clear" }
+    open_count = model.solve_by_trying(drawing).open_count()
     outcome = if verdict_shown.starts_with("READY") { "ready" } else { "{open_count} open" }
     expect said == "{action} {cell.y + 1},{cell.x + 1}: {outcome}"
   }
 }
 
 test "each suggestion does just what it says" (seed: u64) {
-  var app = app_for(Drawing(Sample { width: 6, height: 5, seed }.picture()))
+  var app = app_for(Sample { width: 6, height: 5, seed }.drawing())
   expect_suggestions_come_true(edit app)
 }
 

@@ -1,4 +1,4 @@
-// Solves a puzzle from its clues alone, one line at a time, and never guesses.
+// Solves a puzzle from its clues and starting cells alone, one line at a time, and never guesses.
 import ./clues { Board, Clues, Mark }
 import ./grid { Cell, Grid, Line }
 import ./line_solver { follows, is_exhausted }
@@ -14,25 +14,26 @@ pub type Deduction {
   pub readonly board: Board,
   pub readonly hints: List<Hint>,
 }
-  // Each hint follows from the clues and the hints before it.
+  // Each hint follows from the clues, the starting cells and the hints before it.
   claim is_trail(@given, @hints)
-  // The board shows what the hints say, and nothing else.
+  // The board shows what the starting cells and the hints say, and nothing else.
   claim @board.width == @given.columns.size and @board.height == @given.rows.size
   claim every cell: Cell {
-    if @board.has(cell) { @board.at(cell) == told(@hints, cell) }
+    if @board.has(cell) { @board.at(cell) == told(@given, @hints, cell) }
   }
 
-// What these hints have told a solver about a cell.
-pub spec fn told(hints: [Hint], cell: Cell) -> Mark {
-  last = hints.last() else return :unknown
+// What the starting cells and these hints have told a solver about a cell.
+pub spec fn told(given: Clues, hints: [Hint], cell: Cell) -> Mark {
+  last = hints.last()
+    else return if given.start.has(cell) { given.start.at(cell) } else { :unknown }
   match last.line {
     :row(y) if y == cell.y => last.after.get(cell.x) else :unknown
     :column(x) if x == cell.x => last.after.get(cell.y) else :unknown
-    else => told(hints[..hints.size - 1], cell)
+    else => told(given, hints[..hints.size - 1], cell)
   }
 }
 
-// Whether a hint starts from just what the earlier ones told, and needs only its own line's clue.
+// Whether a hint starts from just what was told before it, and needs only its own line's clue.
 pub spec fn can_come_next(given: Clues, earlier: [Hint], hint: Hint) -> Bool {
   is_sound = match hint.line {
     :row(y) => 0 <= y < given.rows.size
@@ -44,7 +45,8 @@ pub spec fn can_come_next(given: Clues, earlier: [Hint], hint: Hint) -> Bool {
   }
 
   is_sound and hint.after.size == hint.before.size and every at, mark in hint.before {
-    mark == told(earlier, hint.line.cell(at)) and (mark is :unknown or hint.after[at] == mark)
+    mark == told(given, earlier, hint.line.cell(at))
+      and (mark is :unknown or hint.after[at] == mark)
   }
 }
 
@@ -58,7 +60,7 @@ pub spec fn is_trail(given: Clues, hints: [Hint]) -> Bool {
 pub proof fn hints_are_true(given: Clues, hints: [Hint], solution: Picture) {
   require is_trail(given, hints), clues.describe(given, solution)
   claim every cell: Cell {
-    if solution.has(cell) { told(hints, cell).allows(solution.at(cell)) }
+    if solution.has(cell) { told(given, hints, cell).allows(solution.at(cell)) }
   }
 
   if hints.last() is some(last) { hints_are_true(given, hints[..hints.size - 1], solution) }
@@ -127,13 +129,7 @@ fn all_lines(given: Clues) -> List<Line> {
   rows + List.filled_by(given.width(), x => Line.column(x))
 }
 
-fn Deduction.new(given: Clues) -> Deduction {
-  Deduction {
-    given,
-    board: grid.filled_by(given.width(), given.height(), _ => Mark.unknown),
-    hints: [],
-  }
-}
+fn Deduction.new(given: Clues) -> Deduction { Deduction { given, board: given.start, hints: [] } }
 
 // Settles what it can of one line, and returns the positions of those cells.
 fn Deduction.look_at(edit self, line: Line, round: Int) -> List<Size> {
@@ -181,9 +177,9 @@ pub fn Deduction.is_complete(self) -> Bool { @board.rows.all(row => not row.has(
 
 // Returns how many cells would need a guess.
 pub fn Deduction.open_count(self) -> Int {
-  // It counts the cells of which the hints tell nothing.
+  // It counts the cells of which nothing is told.
   claim result == range_list(0, @board.height).sum(y => {
-    range_list(0, @board.width).count(x => told(@hints, Cell { x, y }) is :unknown)
+    range_list(0, @board.width).count(x => told(@given, @hints, Cell { x, y }) is :unknown)
   })
 
   claim result >= 0 and (result == 0) == @is_complete()
@@ -193,23 +189,30 @@ pub fn Deduction.open_count(self) -> Int {
 
 pub fn Deduction.round_count(self) -> Int { @hints.last()?.round else 0 }
 
-// The round of the first hint that tells a cell, or none if none does.
-pub spec fn round_told(hints: [Hint], cell: Cell) -> Int? {
-  claim (result is none) == (told(hints, cell) is :unknown)
+// The round in which a starting cell is found, before any hint.
+pub const start_round = 0
 
-  last = try hints.last()
-  if told(hints, cell) is :unknown { return none }
-  round_told(hints[..hints.size - 1], cell) else last.round
+// The round in which a cell is first told, or none if it never is.
+pub spec fn round_told(given: Clues, hints: [Hint], cell: Cell) -> Int? {
+  claim (result is none) == (told(given, hints, cell) is :unknown)
+
+  if told(given, hints, cell) is :unknown { return none }
+  last = hints.last() else return start_round
+  round_told(given, hints[..hints.size - 1], cell) else last.round
+}
+
+fn round_before_hints(start: Board, cell: Cell) -> Int? {
+  if start.at(cell) is :unknown { none } else { start_round }
 }
 
 // Returns the round in which one cell is settled, or none if it's left open.
 pub fn Deduction.round_found(self, cell: Cell) -> Int? {
   require @board.has(cell)
-  claim result == round_told(@hints, cell)
+  claim result == round_told(@given, @hints, cell)
 
-  var round: Int? = none
+  var round = round_before_hints(@given.start, cell)
   for index, hint in @hints {
-    invariant round == round_told(@hints[..index], cell)
+    invariant round == round_told(@given, @hints[..index], cell)
 
     proof hint_tells_first(@given, @hints, index, cell)
     at = if hint.line is :row(_) { cell.x } else { cell.y }
@@ -223,14 +226,19 @@ pub fn Deduction.round_found(self, cell: Cell) -> Int? {
 pub fn Deduction.rounds_found(self, hint_count: Size) -> Grid<Int?> {
   claim result.width == @board.width and result.height == @board.height
   claim every cell: Cell {
-    if result.has(cell) { result.at(cell) == round_told(@hints[..hint_count], cell) }
+    if result.has(cell) {
+      result.at(cell) == round_told(@given, @hints[..hint_count], cell)
+    }
   }
 
-  var rounds = grid.filled_by<Int?>(@board.width, @board.height, _ => none)
+  var rounds =
+    grid.filled_by(@board.width, @board.height, cell => round_before_hints(@given.start, cell))
   for index, hint in @hints[..hint_count] {
     hint.stamp_round(edit rounds)
     prove every cell: Cell {
-      if rounds.has(cell) { rounds.at(cell) == round_told(@hints[..index + 1], cell) }
+      if rounds.has(cell) {
+        rounds.at(cell) == round_told(@given, @hints[..index + 1], cell)
+      }
     } by {
       hint_tells_first(@given, @hints, index, cell)
     }

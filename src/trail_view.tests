@@ -2,7 +2,6 @@ import system { FakeDisk }
 import ./clues { Mark }
 import ./drawings { Drawing }
 import ./model
-import ./pictures { Picture }
 import ./samples { Sample, drawn, slow_to_solve, slow_to_stall }
 import ./screens { app_for, app_with, frame_after, sidebar_of }
 
@@ -20,9 +19,14 @@ test "only the last hint says how the puzzle ends" {
     == ["HINT 1 OF 5 Round 1", "Row 1 (2): fill column 2."]
 }
 
-fn expect_trail_matches_model(picture: Picture) {
-  var app = app_for(Drawing(picture)), known = picture.rows.map(row => row.map(_ => Mark.unknown))
-  outcome = model.solve_by_trying(picture.rows)
+fn expect_trail_matches_model(drawing: Drawing) {
+  picture = drawing.picture
+  outcome = model.solve_by_trying(drawing)
+  var app = app_for(drawing)
+  var known = List.filled_by(picture.height, y => List.filled_by(picture.width, x => {
+    if drawing.starts.rows[y][x] { model.mark_for(picture.rows[y][x]) } else { Mark.unknown }
+  }))
+
   for index, hint in outcome.hints {
     frame = frame_after(edit app, if index == 0 { "t" } else { "\x1b[C" })
     var words: List<Text> = [
@@ -55,9 +59,9 @@ fn expect_trail_matches_model(picture: Picture) {
 }
 
 test "each step shows the model's hint, and just the cells told so far" (sample: Sample) {
-  expect_trail_matches_model(sample.picture())
+  expect_trail_matches_model(sample.drawing())
 }
 
 test "so does each step of a long trail, whether it's solved or stalls" {
-  expect_trail_matches_model(drawn(each(slow_to_solve, slow_to_stall)).picture)
+  expect_trail_matches_model(drawn(each(slow_to_solve, slow_to_stall)))
 }

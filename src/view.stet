@@ -136,10 +136,12 @@ fn drawing_keys(edit app: App) {
 
   if ui.is_pressed(:char('r')) and not app.shop.redo() { app.notice = "Nothing to redo." }
   if ui.is_pressed(:char('t'), help: "hints") {
-    if app.shop.puzzle.deduction.hints.is_empty() {
-      app.notice = "There are no hints, since no line settles a cell."
-    } else {
+    if not app.shop.puzzle.deduction.hints.is_empty() {
       app.shown_hint = 0
+    } else if app.shop.puzzle.deduction.is_complete() {
+      app.notice = "There are no hints, since every cell is a starting cell."
+    } else {
+      app.notice = "There are no hints, since no line settles a cell."
     }
   }
 }

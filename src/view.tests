@@ -62,7 +62,7 @@ test "on any terminal with colors, no two in the legend are alike" {
 
 fn expect_cells_match_model(frame: Frame, shop: Workshop) {
   picture = shop.puzzle.picture()
-  rounds = model.solve_by_trying(picture.rows).rounds
+  rounds = model.solve_by_trying(shop.puzzle.drawing).rounds
   for y, row in screens.cell_looks(frame, picture) {
     for x, look in row {
       is_filled = picture.rows[y][x]
@@ -145,7 +145,7 @@ test "after any strokes, the grid shows the model's clues and rounds" (
   sample: Sample,
   choices: [u8; 8],
 ) {
-  var app = app_for(Drawing(sample.picture()))
+  var app = app_for(sample.drawing())
   keys = "hjklHJKL  [\{urn".char_list()  // The model is too slow for a picture that keeps growing.
   for choice in choices {
     _ = frame_after(edit app, "{keys[choice % keys.size]}")
@@ -336,7 +336,16 @@ test "t steps through the hints, and shows only what they've told" {
 
 test "t says so if there are no hints" {
   var app = app_with("#. .#")
-  expect screen_after(edit app, "t").contains("There are no hints")
+  expect screen_after(edit app, "t").contains("There are no hints, since no line settles a cell.")
+}
+
+test "a puzzle that's all starting cells is ready, has no hints, and can be exported" {
+  var app = app_with("@x x@")
+  screen = screen_after(edit app, "t")
+  expect screen.contains("READY") and screen.contains("0 hints, 0 rounds")
+  expect screen.contains("There are no hints, since every cell is a starting cell.")
+  expect screen_after(edit app, "e").contains("marked READY")
+  expect io.read_text("cat/puzzle.txt").contains("1 | # x\n1 | x #\n")
 }
 
 test "? lists the keys, and the key that closes the list doesn't draw" {

@@ -48,7 +48,7 @@ proof fn hint_tells_first(given: Clues, hints: [Hint], index: Int, cell: Cell) {
   require 0 <= cell.x < given.columns.size, 0 <= cell.y < given.rows.size
 
   spec hint = hints[index]
-  spec earlier = round_told(hints[..index], cell)
-  claim round_told(hints[..index + 1], cell)
+  spec earlier = round_told(given, hints[..index], cell)
+  claim round_told(given, hints[..index + 1], cell)
     == if hint.settles(cell) { hint.round } else { earlier }
 }

@@ -16,6 +16,10 @@ pub fn Drawing.with_ink_toggled(self, cell: Cell) -> Drawing {
   Drawing { picture: pictures.toggled(@picture, cell), starts: @starts }
 }
 
+pub fn Drawing.with_start_toggled(self, cell: Cell) -> Drawing {
+  Drawing { picture: @picture, starts: pictures.toggled(@starts, cell) }
+}
+
 pub fn Drawing.start_count(self) -> Int { @starts.rows.sum(row => row.count(is_start => is_start)) }
 
 // Crops or pads the drawing at its right and bottom edges.

@@ -156,6 +156,24 @@ test "a rescue takes the lowest free number, and the last line names it" {
   expect last_line().ends_with("rescued-2.txt")
 }
 
+test "starting cells are rescued and printed with the drawing" {
+  run_as_written()
+  put_file("drawing.txt", small_drawing)
+  Stdin.after(1s, "s")
+  Stdin.after(3s, " q")
+  (code, _) = tasks.all(
+    () => main(),
+    () => {
+      _ = tasks.sleep(1.5s)
+      expect saved() == "x..\n...\n...\n"
+      meddle_after(500ms, :replace)
+    },
+  )
+
+  expect folder_contents() == ["drawing.txt ##/##", "rescued-1.txt @../.../..."]
+  expect code == 1 and Stdout.out.ends_with("@..\n...\n...\n")
+}
+
 test "strokes on a drawing.txt that's a link are rescued" {
   run_as_written()
   put_file("v1.txt", small_drawing)

@@ -33,6 +33,18 @@ pub fn frame_after_search(edit app: App) -> Frame {
   }
 }
 
+// Types the keys, and then lets some time go by.
+pub fn screen_in_time(edit app: App, edit session: ui.Session, keys: Str, time: Duration) -> Text {
+  session.send_keys(keys)
+  var frame = session.render((edit provider) => with ui.View = edit provider { show(edit app) })
+  for _ in 0..time.ms() by 50 {
+    session.advance(50ms)
+    frame = session.render((edit provider) => with ui.View = edit provider { show(edit app) })
+  }
+
+  frame.text()
+}
+
 // Returns how each cell is painted. The picture has to be under 10 tall, and all in view.
 pub fn cell_looks(frame: Frame, picture: Picture) -> List<List<Look>> {
   frame.runs()[1..picture.height + 1].map(runs => {

@@ -40,7 +40,7 @@ pub fn paragraph(runs: [Run]) {
 
 pub fn show(shop: Workshop) {
   verdict(shop.puzzle)
-  legend()
+  legend(shop.puzzle)
   if shop.puzzle.verdict() is :stalled { suggestions(shop.search) }
 
   // In the grid, the cursor hides its cell's color, and these clues may be cut short.
@@ -70,7 +70,7 @@ fn verdict(puzzle: Puzzle) {
   })
 }
 
-fn legend() {
+fn legend(puzzle: Puzzle) {
   ui.column(() => {
     ui.label("Found in round", style: muted)
     ui.styled_text(Band.all.map(band => Run {
@@ -81,6 +81,24 @@ fn legend() {
     ui.styled_text([
       Run { text: "▒ ?", style: looks.guess_style },
       Run { text: " never found", style: muted },
+    ])
+
+    starting_cells(puzzle)
+  })
+}
+
+// Counts the starting cells and explains their look, if there are any.
+pub fn starting_cells(puzzle: Puzzle) {
+  count = puzzle.drawing.start_count()
+  if count == 0 { return }
+  (filled, empty) = (looks.of_start(true), looks.of_start(false))
+  ui.column(() => {
+    ui.label(count.with_noun("starting cell", "starting cells"))
+    ui.styled_text([
+      Run { text: filled.glyph, style: filled.style },
+      Run { text: " filled,", style: muted },
+      Run { text: empty.glyph, style: empty.style },
+      Run { text: " empty", style: muted },
     ])
   })
 }

@@ -35,6 +35,8 @@ pub fn describe(puzzle: Puzzle, index: Size) {
   if index == hints.size - 1 {
     ui.text(if puzzle.deduction.is_complete() { "Solved." } else { "The rest needs a guess." })
   }
+
+  sidebar.starting_cells(puzzle)
 }
 
 // Returns the hint to show next, or none to go back to drawing.

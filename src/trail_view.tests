@@ -38,6 +38,11 @@ fn expect_trail_matches_model(drawing: Drawing) {
       words.push(if outcome.open_count() > 0 { "The rest needs a guess." } else { "Solved." })
     }
 
+    start_count = outcome.rounds.sum(row => row.count(round => round == 0))
+    if start_count > 0 {
+      words.push("{start_count.with_noun("starting cell", "starting cells")} @@ filled, x empty")
+    }
+
     expect sidebar_of(frame) == words
 
     earlier = known

@@ -126,6 +126,11 @@ fn drawing_keys(edit app: App) {
     }
   }
 
+  if ui.is_pressed(:char('s')) { app.shop.toggle_start() }
+  if ui.is_pressed(:char('C')) and not app.shop.clear_starts() {
+    app.notice = "There are no starting cells to remove."
+  }
+
   if ui.is_pressed(:char('n'), help: "next fix") and not app.shop.visit_next_fix() {
     app.notice = "There's no change to suggest."
   }
@@ -151,6 +156,8 @@ const key_list = """
   Space                  fill or clear the cell
   Shift-arrows, H J K L  move, and copy the cell along
   [ ]  \{ }               narrower, wider, shorter, taller
+  s                      make or unmake a starting cell
+  C                      remove all the starting cells
   u  r                   undo, redo
   n                      go to the next suggested change
   t                      step through the hints

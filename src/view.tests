@@ -7,7 +7,9 @@ import ./model
 import ./pictures { Picture }
 import ./puzzles { Puzzle }
 import ./samples { Sample, drawn, slow_to_solve, slow_to_stall }
-import ./screens { app_for, app_with, frame_after, frame_after_search, screen_after }
+import ./screens {
+  app_for, app_with, frame_after, frame_after_search, screen_after, screen_in_time,
+}
 
 with Fs, Disk, FileInfo, FileControl = FakeDisk.new()
 
@@ -146,7 +148,9 @@ test "after any strokes, the grid shows the model's clues and rounds" (
   choices: [u8; 8],
 ) {
   var app = app_for(sample.drawing())
-  keys = "hjklHJKL  [\{urn".char_list()  // The model is too slow for a picture that keeps growing.
+
+  // The model is too slow for a picture that keeps growing.
+  keys = "hjklHJKL  [\{urnssC".char_list()
   for choice in choices {
     _ = frame_after(edit app, "{keys[choice % keys.size]}")
     frame = frame_after_search(edit app)
@@ -202,18 +206,6 @@ test "suggestions appear by themselves, and n goes to the best" {
   expect screen_after(edit app, "n").contains("There's no change to suggest.")
 }
 
-// Types the keys, and then lets some time go by.
-fn screen_in_time(edit app: App, edit session: ui.Session, keys: Str, time: Duration) -> Text {
-  session.send_keys(keys)
-  var frame = session.render((edit provider) => with ui.View = edit provider { show(edit app) })
-  for _ in 0..time.ms() by 50 {
-    session.advance(50ms)
-    frame = session.render((edit provider) => with ui.View = edit provider { show(edit app) })
-  }
-
-  frame.text()
-}
-
 fn saved() -> Text { io.read_text("cat/drawing.txt") }
 
 test "each change is saved in a quarter of a second, even behind the hints or the keys" {
@@ -249,7 +241,7 @@ type Step = key(u8) | slow_key(u8) | pause | suspend
 test "however the keys come, none is handled while an old change is unsaved" (steps: [Step; 24]) {
   var app = app_with("... ..."), session = ui.Session.new((80, 24))
   var unsaved_for = 0ms
-  keys = "  ]lLJ[urt?".char_list()
+  keys = "  ]lLJ[urt?sC".char_list()
   for step in steps {
     before = copy app.shop.puzzle.drawing
     match step {
@@ -357,7 +349,7 @@ test "? lists the keys, and the key that closes the list doesn't draw" {
 
 test "whatever is pressed, READY is on the screen only for a ready drawing" (choices: List<u8>) {
   var app = app_with("#.. .#. ..#"), session = ui.Session.new((80, 24))
-  keys = "hjklHJKL    []\{}urnt?".char_list()
+  keys = "hjklHJKL    []\{}urnt?sC".char_list()
   for choice in choices.first_items(40) {
     session.send_keys("{keys[choice % keys.size]}")
     session.advance(search_pause)

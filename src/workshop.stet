@@ -71,6 +71,23 @@ pub fn Workshop.toggle(edit self) {
   @change_to(@puzzle.drawing.with_ink_toggled(@cursor))
 }
 
+// Makes the cursor's cell a starting cell, or an ordinary one again.
+pub fn Workshop.toggle_start(edit self) {
+  claim @puzzle.picture() == old @puzzle.picture()
+
+  @change_to(@puzzle.drawing.with_start_toggled(@cursor))
+}
+
+// Returns false if there are no starting cells to remove.
+pub fn Workshop.clear_starts(edit self) -> Bool {
+  claim @puzzle.picture() == old @puzzle.picture()
+  claim result or self == old self
+
+  if @puzzle.drawing.start_count() == 0 { return false }
+  @change_to(Drawing(@puzzle.picture()))
+  true
+}
+
 // Moves, and makes the cell there match the one that the cursor left.
 pub fn Workshop.drag(edit self, direction: Direction) {
   ink = @puzzle.picture().at(@cursor)

@@ -78,7 +78,15 @@ test "the search starts at the last stroke, even one that's undone or redone" {
   expect shop.redo() and shop.search.waiting.last() == shop.cursor
 }
 
-type Action = move(Direction) | drag(Direction) | move_edge(Direction) | toggle | think | visit
+type Action =
+  | move(Direction)
+  | drag(Direction)
+  | move_edge(Direction)
+  | toggle
+  | toggle_start
+  | clear_starts
+  | think
+  | visit
 
 test "undo goes back through every drawing, and redo returns" (
   sample: Sample,
@@ -91,6 +99,8 @@ test "undo goes back through every drawing, and redo returns" (
       :drag(direction) => shop.drag(direction)
       :move_edge(direction) => _ = shop.move_edge(direction)
       :toggle => shop.toggle()
+      :toggle_start => shop.toggle_start()
+      :clear_starts => _ = shop.clear_starts()
       :think => shop.think()
       :visit => _ = shop.visit_next_fix()
     }

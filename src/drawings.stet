@@ -20,6 +20,12 @@ pub fn Drawing.with_start_toggled(self, cell: Cell) -> Drawing {
   Drawing { picture: @picture, starts: pictures.toggled(@starts, cell) }
 }
 
+pub fn Drawing.with_starts_added(self, cells: [Cell]) -> Drawing {
+  var starts = @starts
+  for cell in cells { starts.set(cell, true) }
+  Drawing { picture: @picture, starts }
+}
+
 pub fn Drawing.start_count(self) -> Int { @starts.rows.sum(row => row.count(is_start => is_start)) }
 
 // Crops or pads the drawing at its right and bottom edges.

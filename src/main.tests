@@ -197,21 +197,21 @@ table Leaving     | code: u8 | signal: SignalKind? {
   failed_terminal | 130      | none
 }
 
-// Runs main beside `others`, and leaves after 10 s. Keys have to be scheduled before this.
-fn session_beside<E>(leaving: Leaving, others: concurrent fn() fails E) -> u8 {
+// Runs main beside `others`, and leaves at `end`. Keys have to be scheduled before this.
+fn session_beside<E>(leaving: Leaving, others: concurrent fn() fails E, end: Duration = 10s) -> u8 {
   match leaving {
-    :quit => Stdin.after(10s, "q")
-    :ctrl_c => Stdin.after(10s, "\x03")
-    :sigterm => Signals.after(10s, :term)
-    :closed_terminal => Signals.after(10s, :hup)
-    :failed_terminal => Stdin.after(10s, "h")  // The read after this key is the one that fails.
+    :quit => Stdin.after(end, "q")
+    :ctrl_c => Stdin.after(end, "\x03")
+    :sigterm => Signals.after(end, :term)
+    :closed_terminal => Signals.after(end, :hup)
+    :failed_terminal => Stdin.after(end, "h")  // The read after this key is the one that fails.
   }
 
   (code, _, _) = tasks.all(
     () => main(),
     () => others(),
     () => {
-      _ = tasks.sleep(9.5s)
+      _ = tasks.sleep(end - 10ms)
       if leaving is :failed_terminal { Stdin.read.answer_next(:failed(:other)) }
     },
   )
@@ -220,6 +220,16 @@ fn session_beside<E>(leaving: Leaving, others: concurrent fn() fails E) -> u8 {
 }
 
 fn last_line() -> Text { Log.lines.last() else "" }
+
+test "however the session ends, it stops S with nothing added" (leaving: Leaving) {
+  run_as_written()
+  diagonal = List.filled_by(80, y => "{".".repeat(y)}#{".".repeat(79 - y)}\n").join("")
+  put_file("drawing.txt", diagonal)
+  Stdin.after(20ms, "l S")
+  expect session_beside(leaving, () => {}, end: 50ms) == leaving.code
+  expect Stdout.out.contains("Working")
+  expect saved() == "##{diagonal[2..]}"
+}
 
 type Happening = stroke | meddling(Meddling)
 

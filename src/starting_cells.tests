@@ -2,9 +2,12 @@
 import io
 import system { FakeDisk }
 import extra/term_ui as ui
+import ./drawings { Drawing }
+import ./grid
 import ./samples { drawn }
 import ./screens { app_for, app_with, frame_after, frame_after_search, screen_after }
 import ./screens { screen_in_time, sidebar_lines, sidebar_of }
+import ./storage
 import ./view { App }
 
 with Fs, Disk, FileInfo, FileControl = FakeDisk.new()
@@ -78,10 +81,89 @@ test "a starting cell on the cat helps, and its sidebar still shows everything" 
 }
 
 test "the keys for starting cells are listed, and do nothing in the hints" {
-  var app = app_with("@. .#")
+  var app = app_with("@... .#.. ..#. ....")
   help = screen_after(edit app, "?")
   expect help.contains("make or unmake a starting cell")
     and help.contains("remove all the starting")
-  expect screen_after(edit app, " t{each("s", "C")}").contains("HINT 1 OF 3")
-  expect app.shop.puzzle.drawing == drawn("@. .#")
+  expect help.contains("add starting cells until it's ready")
+  expect screen_after(edit app, " t{each("s", "S", "C")}").contains("HINT 1 OF")
+  expect app.shop.puzzle.drawing == drawn("@... .#.. ..#. ....")
+}
+
+test "S gives the cat one starting cell, in one undo step" {
+  var app = app_for(samples.cat())
+  expect last_line_after(edit app, "j{"l".repeat(13)}suS") == "Added 1 starting cell."
+  expect verdict_after(edit app, "").starts_with("READY")
+  rows = saved_after(edit app, "").split('/').map(row => copy row)
+  expect rows[1][10] == '@' or rows[2][11] == '@'
+  expect drawn(rows.join(" ").replace("@", "#")) == samples.cat()
+
+  expect last_line_after(edit app, "S") == "The puzzle is already ready."
+  expect verdict_after(edit app, "u") == "NEEDS A GUESS 16 cells left open"
+}
+
+test "S keeps a starting cell that's spare, and adds none that is" {
+  var app = app_with("#..x .#.. ..#.")
+  expect verdict_after(edit app, "") == "NEEDS A GUESS 9 cells left open"
+  expect last_line_after(edit app, "S") == "Added 2 starting cells."
+  expect saved_after(edit app, "") == "@..x/.@../..#."
+  expect verdict_after(edit app, "").starts_with("READY")
+  expect saved_after(edit app, "u") == "#..x/.#../..#."
+  expect saved_after(edit app, "r") == "@..x/.@../..#."
+  expect verdict_after(edit app, each("s", "jls")).starts_with("NEEDS A GUESS")
+}
+
+test "on a ready or blank puzzle, S only gives a notice" {
+  (rows, notice) = each(
+    ("## #.", "The puzzle is already ready."),
+    ("x. ..", "There's no picture to choose starting cells for."),
+  )
+
+  var app = app_with(rows)
+  expect last_line_after(edit app, "]}uS") == notice
+  expect last_line_after(edit app, "r") != "Nothing to redo."
+  _ = frame_after(edit app, "uu")
+  expect app.shop.puzzle.drawing == drawn(rows)
+}
+
+// S needs several turns for this, if it's 30 or more on a side.
+fn diagonal(side: grid.Side) -> Drawing {
+  Drawing(grid.filled_by(side, side, cell => cell.x == cell.y))
+}
+
+// Returns a copy with a folder of its own, so that both can save.
+fn twin_of(app: App) -> App { App { ..app, folder: storage.open("twin", drawn(".")).0 } }
+
+test "S says that it's working, and moving the cursor changes nothing of what it adds" {
+  var app = app_for(diagonal(40)), unmoved = twin_of(app)
+  expect last_line_after(edit app, "jjSlj\x1b[C\x1b[Ahk").starts_with("Working")
+  expect app.shop.cursor.x == 1
+    and app.shop.cursor.y == 1
+    and app.shop.puzzle.drawing == diagonal(40)
+  screen = frame_after_search(edit app).text()
+  expect screen.contains("READY") and screen.lines()[23].trim() == "Added 39 starting cells."
+
+  _ = frame_after(edit unmoved, "S")
+  _ = frame_after_search(edit unmoved)
+  expect app.shop.puzzle.drawing == unmoved.shop.puzzle.drawing
+}
+
+test "any other key stops S with nothing added, and then does its usual job" {
+  key = each(" ", "L", "\x1b[1;2C", "]", "s", "C", "u", "r", "n", "t", "e", "?", "q", "z", "\x1a")
+  var app = app_for(diagonal(40))
+  _ = frame_after(edit app, "]}u")
+  var without = twin_of(app)
+  expect last_line_after(edit app, "S").starts_with("Working")
+  screen = screen_after(edit app, key)
+  expect screen.lines()[..23] == screen_after(edit without, key).lines()[..23]
+  expect app.shop == without.shop and not screen.contains("Working")
+  if key == "z" {
+    expect screen.contains("Stopped, with no starting cells added.")
+  }
+}
+
+test "a stroke is saved on time while S is working" {
+  var app = app_for(diagonal(80)), session = ui.Session.new((80, 24))
+  expect screen_in_time(edit app, edit session, "l S", 250ms).contains("Working")
+  expect io.read_text("cat/drawing.txt").starts_with("##.")
 }

@@ -1,7 +1,7 @@
 // What the screen shows, and what each key does.
 import tasks
 import extra/term_ui as ui
-import extra/tui { Frame, Key }
+import extra/tui { Event, Frame, Key }
 import ./canvas
 import ./grid { Line }
 import ./looks
@@ -38,11 +38,16 @@ pub fn show(edit app: App) {
     if Clock.monotonic() >= app.save_due or event is :key(:char('z'), :ctrl) { save(edit app) }
 
     app.notice.clear()  // A notice stays until the next key.
+    if app.shop.chooser is not none and not is_move(event) {
+      app.shop.stop_choosing()
+      app.notice = "Stopped, with no starting cells added."
+    }
+
     false
   })
 
   ui.row(gap: 1, () => grid_and_sidebar(app))
-  if not app.shop.search.is_done() and ui.every("search", search_pause) { app.shop.think() }
+  work_between_keys(edit app)
   autosave(edit app)
   match app.shown_hint {
     some(index) => app.shown_hint = trail_view.keys(index, app.shop.puzzle.deduction.hints.size)
@@ -52,8 +57,42 @@ pub fn show(edit app: App) {
   if ui.is_pressed(:char('e'), help: "export") { app.notice = export(app) }
   if ui.is_pressed(:char('?'), help: "keys") { app.is_help_open = true }
   if ui.is_pressed(:char('q'), help: "quit") { ui.quit() }
-  if app.notice.is_empty() { ui.key_help() } else { ui.text(app.notice) }
+  last_line(app)
   if app.is_help_open { help_dialog(edit app) }
+}
+
+fn last_line(app: App) {
+  if app.shop.chooser is not none {
+    ui.text("Working: choosing starting cells… Any key but a move stops it.")
+  } else if app.notice.is_empty() {
+    ui.key_help()
+  } else {
+    ui.text(app.notice)
+  }
+}
+
+// The suggestions wait while starting cells are chosen, which would otherwise take longer.
+fn work_between_keys(edit app: App) {
+  if app.shop.chooser is not none {
+    if ui.every("choose", search_pause) { choose(edit app) }
+  } else if not app.shop.search.is_done() and ui.every("search", search_pause) {
+    app.shop.think()
+  }
+}
+
+fn start_choosing(edit app: App) {
+  if app.shop.start_choosing() {
+    choose(edit app)  // A small puzzle is done in this turn, before another key can stop it.
+  } else if app.shop.puzzle.verdict() is :ready {
+    app.notice = "The puzzle is already ready."
+  } else {
+    app.notice = "There's no picture to choose starting cells for."
+  }
+}
+
+fn choose(edit app: App) {
+  cells = app.shop.choose() else return
+  app.notice = "Added {cells.size.with_noun("starting cell", "starting cells")}."
 }
 
 fn grid_and_sidebar(app: App) {
@@ -110,6 +149,11 @@ table DirectionKeys | direction: Direction | arrow: Key | move: Char | drag: Cha
   down              | :down                | :down      | 'j'        | 'J'        | '}'
 }
 
+fn is_move(event: Event) -> Bool {
+  event is :key(key, :plain)
+    and DirectionKeys.all.any(keys => key == keys.arrow or key == :char(keys.move))
+}
+
 fn drawing_keys(edit app: App) {
   if ui.is_pressed(:char(' '), help: "draw") { app.shop.toggle() }
   for keys in DirectionKeys.all {
@@ -127,6 +171,7 @@ fn drawing_keys(edit app: App) {
   }
 
   if ui.is_pressed(:char('s')) { app.shop.toggle_start() }
+  if ui.is_pressed(:char('S')) { start_choosing(edit app) }
   if ui.is_pressed(:char('C')) and not app.shop.clear_starts() {
     app.notice = "There are no starting cells to remove."
   }
@@ -157,6 +202,7 @@ const key_list = """
   Shift-arrows, H J K L  move, and copy the cell along
   [ ]  \{ }               narrower, wider, shorter, taller
   s                      make or unmake a starting cell
+  S                      add starting cells until it's ready
   C                      remove all the starting cells
   u  r                   undo, redo
   n                      go to the next suggested change

@@ -150,7 +150,7 @@ test "after any strokes, the grid shows the model's clues and rounds" (
   var app = app_for(sample.drawing())
 
   // The model is too slow for a picture that keeps growing.
-  keys = "hjklHJKL  [\{urnssC".char_list()
+  keys = "hjklHJKL  [\{urnssCS".char_list()
   for choice in choices {
     _ = frame_after(edit app, "{keys[choice % keys.size]}")
     frame = frame_after_search(edit app)
@@ -241,7 +241,7 @@ type Step = key(u8) | slow_key(u8) | pause | suspend
 test "however the keys come, none is handled while an old change is unsaved" (steps: [Step; 24]) {
   var app = app_with("... ..."), session = ui.Session.new((80, 24))
   var unsaved_for = 0ms
-  keys = "  ]lLJ[urt?sC".char_list()
+  keys = "  ]lLJ[urt?sCS".char_list()
   for step in steps {
     before = copy app.shop.puzzle.drawing
     match step {
@@ -349,7 +349,7 @@ test "? lists the keys, and the key that closes the list doesn't draw" {
 
 test "whatever is pressed, READY is on the screen only for a ready drawing" (choices: List<u8>) {
   var app = app_with("#.. .#. ..#"), session = ui.Session.new((80, 24))
-  keys = "hjklHJKL    []\{}urnt?sC".char_list()
+  keys = "hjklHJKL    []\{}urnt?sCS".char_list()
   for choice in choices.first_items(40) {
     session.send_keys("{keys[choice % keys.size]}")
     session.advance(search_pause)

@@ -1,5 +1,6 @@
 // The puzzle that's being drawn, and what the setter can do to it. This knows nothing of the
 // screen.
+import ./chooser { Chooser }
 import ./drawings { Drawing }
 import ./fixes { Search }
 import ./grid { Cell, Side }
@@ -7,6 +8,9 @@ import ./puzzles { Puzzle }
 
 // A search solves about this many cells at a time, which takes some 10 ms, so keys stay prompt.
 const cells_per_turn = 10_000
+
+// A turn of choosing starting cells looks at lines of about this many cells, and takes no longer.
+const line_cells_per_turn = 100_000
 
 // No drawing is made larger than this, though one that was saved larger still opens.
 pub const max_side = 300
@@ -25,6 +29,8 @@ pub type Workshop {
   pub readonly puzzle: Frozen<Puzzle>,
   pub readonly search: Search,
   pub readonly cursor: Cell,
+  // This is none unless starting cells are being chosen.
+  pub readonly chooser: Chooser? = none,
   past: List<Version> = [],
   undone: List<Version> = [],
 }
@@ -33,6 +39,8 @@ pub type Workshop {
   claim every version in @undone { version.drawing.picture.has(version.cursor) }
   // Suggestions are never left over from an earlier drawing.
   claim @search.puzzle == @puzzle
+  // Nor is a choice of starting cells.
+  claim if @chooser is some(running) { running.trial.puzzle == @puzzle }
   // Whatever replaces the drawing keeps the old one, a single undo or redo away.
   claim every method {
     was = old @puzzle.drawing
@@ -121,6 +129,7 @@ pub fn Workshop.undo(edit self) -> Bool {
   @puzzle = Frozen.of(Puzzle(version.drawing.value))
   @cursor = version.cursor
   @search = Search(@puzzle, @cursor)
+  @chooser = none
   true
 }
 
@@ -134,6 +143,7 @@ pub fn Workshop.redo(edit self) -> Bool {
   @puzzle = Frozen.of(Puzzle(version.drawing.value))
   @cursor = version.cursor
   @search = Search(@puzzle, @cursor)
+  @chooser = none
   true
 }
 
@@ -141,6 +151,27 @@ pub fn Workshop.redo(edit self) -> Bool {
 pub fn Workshop.think(edit self) {
   @search.advance(cells_per_turn.ceil_div(@puzzle.picture().width * @puzzle.picture().height))
 }
+
+// Begins to choose starting cells. Returns false if the puzzle isn't stalled.
+pub fn Workshop.start_choosing(edit self) -> Bool {
+  claim result == (old @puzzle.verdict() is :stalled)
+  claim result or self == old self
+
+  if @puzzle.verdict() is not :stalled { return false }
+  @chooser = Chooser(@puzzle)
+  true
+}
+
+// Gives the choice one short turn. If that finishes it, adds the cells and returns them.
+pub fn Workshop.choose(edit self) -> List<Cell>? {
+  edit running = try @chooser
+  longest_line = max(@puzzle.picture().width, @puzzle.picture().height)
+  cells = try running.advance(line_cells_per_turn.ceil_div(longest_line))
+  @change_to(@puzzle.drawing.with_starts_added(cells))
+  cells
+}
+
+pub fn Workshop.stop_choosing(edit self) { @chooser = none }
 
 // Moves to the best suggestion, or from one suggestion to the next. Returns false if there's none.
 pub fn Workshop.visit_next_fix(edit self) -> Bool {
@@ -161,4 +192,5 @@ fn Workshop.change_to(edit self, take drawing: Drawing) {
   @cursor = Cell { x: min(@cursor.x, picture.width - 1), y: min(@cursor.y, picture.height - 1) }
   @puzzle = Frozen.of(Puzzle(drawing))
   @search = Search(@puzzle, @cursor)
+  @chooser = none
 }

@@ -78,6 +78,13 @@ test "the search starts at the last stroke, even one that's undone or redone" {
   expect shop.redo() and shop.search.waiting.last() == shop.cursor
 }
 
+test "a change to the drawing ends a choice of starting cells" {
+  var shop = Workshop(drawn("#.. .#. ..#"))
+  expect shop.start_choosing()
+  shop.toggle()
+  expect shop.choose() is none and shop.puzzle.drawing == drawn("... .#. ..#")
+}
+
 type Action =
   | move(Direction)
   | drag(Direction)
@@ -85,6 +92,8 @@ type Action =
   | toggle
   | toggle_start
   | clear_starts
+  | start_choosing
+  | choose
   | think
   | visit
 
@@ -101,6 +110,8 @@ test "undo goes back through every drawing, and redo returns" (
       :toggle => shop.toggle()
       :toggle_start => shop.toggle_start()
       :clear_starts => _ = shop.clear_starts()
+      :start_choosing => _ = shop.start_choosing()
+      :choose => _ = shop.choose()
       :think => shop.think()
       :visit => _ = shop.visit_next_fix()
     }

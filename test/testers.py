@@ -15,10 +15,14 @@ import select
 import struct
 import subprocess
 import termios
+import time
 
 
-def run(folder, shown, keys):
-    """Starts the program on a terminal, waits for it to show some text, and types the keys."""
+def run(folder, *steps):
+    """Starts the program on a terminal. Each step waits for it to show some text, and types keys.
+
+    Returns how many seconds each step waited.
+    """
     ours, theirs = pty.openpty()
     fcntl.ioctl(theirs, termios.TIOCSWINSZ, struct.pack("HHHH", 40, 120, 0, 0))
     child = subprocess.Popen([os.environ["PROGRAM"], folder], stdin=theirs, stdout=theirs)
@@ -32,15 +36,19 @@ def run(folder, shown, keys):
             return b""
 
     try:
-        output = b""
-        while shown.encode() not in output:
-            more = read()
-            assert more, f"it ended without showing {shown}"
-            output += more
-        os.write(ours, keys.encode())
+        times = [time.monotonic()]
+        for shown, keys in steps:
+            output = b""
+            while shown.encode() not in output:
+                more = read()
+                assert more, f"it ended without showing {shown}"
+                output += more
+            times.append(time.monotonic())
+            os.write(ours, keys.encode())
         while read():
             pass
         assert child.wait(30) == 0
+        return [later - earlier for earlier, later in zip(times, times[1:])]
     finally:
         child.kill()
         os.close(ours)
@@ -66,19 +74,24 @@ def can_fit(clue, cells):
     return fits(0, 0)
 
 
-def read_clues(sheet):
+def read_puzzle(sheet):
+    """Returns the rows' clues, the columns' clues, and the grid in #, . and ?."""
     above, rule, below = re.search(r"\n\n(.*?)\n-+\+(-+)\n(.*?)\n\n", sheet, re.S).groups()
-    rows = [line.split("|")[0].split() for line in below.split("\n")]
-    width = below.split("\n")[0].count("_")
+    lines = below.removesuffix("\nStarting cells: # is filled, x is empty.").split("\n")
+    rows = [line.split("|")[0].split() for line in lines]
+    marks = {"_": "?", "#": "#", "x": "."}
+    start = [[marks[cell] for cell in line.split("|")[1].split()] for line in lines]
+    width = len(start[0])
     step = len(rule) // width
     heads = [line.split("|")[1] for line in above.split("\n")]
     columns = [" ".join(h[x * step:(x + 1) * step] for h in heads).split() for x in range(width)]
-    return [[[int(n) for n in clue if n != "0"] for clue in side] for side in (rows, columns)]
+    clues = [[[int(n) for n in clue if n != "0"] for clue in side] for side in (rows, columns)]
+    return *clues, start
 
 
-def follow_hints(sheet, rows, columns):
+def follow_hints(sheet, rows, columns, start):
     """Returns what the hints tell, having checked that the opposite of each cell is impossible."""
-    board = [["?"] * len(columns) for _ in rows]
+    board = [list(row) for row in start]
     for count, hint in enumerate(sheet.split("\n\n")[3].splitlines(), 1):
         parts = re.fullmatch(rf"{count}\. (Row|Column) (\d+) \((.*)\): (.+)\.", hint)
         assert parts, f"hint {count} is {hint}"
@@ -134,14 +147,18 @@ def check(picture, shown, verdict):
     # The file differs from the picture in its first cell, which Space puts right.
     text = "\n".join(picture) + "\n"
     (folder / "drawing.txt").write_text({"#": ".", ".": "#"}[text[0]] + text[1:])
-    run(folder, shown, " eq")
+    run(folder, (shown, " eq"))
     assert (folder / "drawing.txt").read_text() == text
+    check_export(folder, picture, verdict)
 
+
+def check_export(folder, picture, verdict):
+    width, height = len(picture[0]), len(picture)
     sheet = (folder / "puzzle.txt").read_text()
-    rows, columns = read_clues(sheet)
+    rows, columns, start = read_puzzle(sheet)
     assert rows == [runs(row) for row in picture]
     assert columns == [runs(column) for column in zip(*picture)]
-    told = follow_hints(sheet, rows, columns)
+    told = follow_hints(sheet, rows, columns, start)
     assert sheet.split("\n")[1].split(":")[0] == verdict
     assert (told == picture) == (verdict == "READY")
     assert sheet.startswith(f"Nonogram, {width} wide and {height} tall\n")
@@ -151,9 +168,62 @@ def check(picture, shown, verdict):
         check_stalled(told, rows, columns)
 
 
+def stalls(rows, columns, start):
+    """Whether going over every line again and again leaves a cell open."""
+    board = [list(row) for row in start]
+    lines = [(clue, [(y, x) for x in range(len(columns))]) for y, clue in enumerate(rows)]
+    lines += [(clue, [(y, x) for y in range(len(rows))]) for x, clue in enumerate(columns)]
+    while True:
+        before = [list(row) for row in board]
+        for clue, places in lines:
+            known = "".join(board[y][x] for y, x in places)
+            for (y, x), mark in zip(places, deduce(tuple(clue), known)):
+                board[y][x] = mark
+        if board == before:
+            return any("?" in row for row in board)
+
+
+@functools.lru_cache(maxsize=None)
+def deduce(clue, known):
+    def options(at):
+        return [mark for mark in "#." if can_fit(clue, known[:at] + mark + known[at + 1:])]
+
+    marks = [options(at) if cell == "?" else [cell] for at, cell in enumerate(known)]
+    return "".join(left[0] if len(left) == 1 else "?" for left in marks)
+
+
+def check_chosen(name, picture, sample_size):
+    """Presses S, and checks the export, the time taken and that a sample of the cells is needed."""
+    folder = pathlib.Path(name)
+    folder.mkdir()
+    text = "\n".join(picture) + "\n"
+    (folder / "drawing.txt").write_text(text)
+    _, waited = run(folder, ("Found in round", "S"), ("Added", "eq"))
+    assert waited < 5, f"S took {waited} s for {name}"
+    saved = (folder / "drawing.txt").read_text()
+    assert saved.replace("@", "#").replace("x", ".") == text
+    check_export(folder, picture, "READY")
+
+    rows, columns, start = read_puzzle((folder / "puzzle.txt").read_text())
+    cells = [(y, x) for y, row in enumerate(start) for x, mark in enumerate(row) if mark != "?"]
+    assert len(cells) == saved.count("@") + saved.count("x")
+    for y, x in random.Random(4).sample(cells, sample_size):
+        without = [list(row) for row in start]
+        without[y][x] = "?"
+        assert stalls(rows, columns, without), f"{name}'s cell {y + 1},{x + 1} is spare"
+
+
+def diagonal(side):
+    return ["." * y + "#" + "." * (side - 1 - y) for y in range(side)]
+
+
 check(noise(100, 100, 0.66), "Found in round", "READY")
 check(staircase(200), "Found in round", "READY")
 check(noise(40, 25, 0.5), "Try at", "NOT READY")
 
 # Keys still work in the middle of a search that would take an hour.
 check(noise(300, 300, 0.5), "Trying", "NOT READY")
+
+check_chosen("diagonal", diagonal(30), sample_size=29)
+check_chosen("noise", noise(30, 30, 0.3), sample_size=5)
+check_chosen("stripes", [("#.." * 11)[y % 3:][:30] for y in range(30)], sample_size=5)

@@ -17,10 +17,24 @@ pub fn Drawing.with_ink_toggled(self, cell: Cell) -> Drawing {
 }
 
 pub fn Drawing.with_start_toggled(self, cell: Cell) -> Drawing {
+  claim result.picture == @picture
+  claim every other: Cell {
+    if @starts.has(other) {
+      (result.starts.at(other) != @starts.at(other)) == (other == cell)
+    }
+  }
+
   Drawing { picture: @picture, starts: pictures.toggled(@starts, cell) }
 }
 
 pub fn Drawing.with_starts_added(self, cells: [Cell]) -> Drawing {
+  claim result.picture == @picture
+  claim every cell: Cell {
+    if @starts.has(cell) {
+      result.starts.at(cell) == (@starts.at(cell) or cells.has(cell))
+    }
+  }
+
   var starts = @starts
   for cell in cells { starts.set(cell, true) }
   Drawing { picture: @picture, starts }

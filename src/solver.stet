@@ -67,13 +67,29 @@ pub proof fn hints_are_true(given: Clues, hints: [Hint], solution: Picture) {
 }
 
 // Whether a line's clue can settle no more of it. A line that's off the board has nothing to give.
-pub spec fn Deduction.has_exhausted(self, line: Line) -> Bool {
+pub spec fn is_line_exhausted(given: Clues, board: Board, line: Line) -> Bool {
   match line {
-    :row(y) => if 0 <= y < @board.height { is_exhausted(@given.rows[y], @board.rows[y]) }
-    :column(x) => if 0 <= x < @board.width {
-      is_exhausted(@given.columns[x], @board.rows.map(row => row[x]))
+    :row(y) => if 0 <= y < min(board.height, given.rows.size) {
+      is_exhausted(given.rows[y], board.rows[y])
+    }
+    :column(x) => if 0 <= x < min(board.width, given.columns.size) {
+      is_exhausted(given.columns[x], board.rows.map(row => row[x]))
     }
   }
+}
+
+pub spec fn Deduction.has_exhausted(self, line: Line) -> Bool {
+  is_line_exhausted(@given, @board, line)
+}
+
+// `is_due` has a flag for each row, and then for each column.
+pub spec fn only_due_lines_can_give(given: Clues, board: Board, is_due: [Bool]) -> Bool {
+  (width, height) = (board.width, board.height)
+  is_due.size == height + width
+    and (every y in 0..height { is_due[y] or is_line_exhausted(given, board, :row(y)) })
+    and (every x in 0..width {
+      is_due[height + x] or is_line_exhausted(given, board, :column(x))
+    })
 }
 
 // The first round is 1, and the next begins whenever the hints go back from a column to a row.
@@ -99,12 +115,13 @@ pub fn solve(given: Clues) -> Deduction {
   var is_due = List.filled(lines.size, true), round = 0
   while is_due.has(true) {
     // So when none is due, every line is exhausted.
-    invariant only_due_lines_can_give(deduction, is_due)
+    invariant only_due_lines_can_give(deduction.given, deduction.board, is_due)
     invariant due_lines_are_in_round(deduction, is_due, 0, round + 1)
 
     round += 1
     for index, line in lines {
-      invariant deduction.given == given and only_due_lines_can_give(deduction, is_due)
+      invariant deduction.given == given
+        and only_due_lines_can_give(deduction.given, deduction.board, is_due)
       invariant counts_rounds(deduction.hints)
       invariant due_lines_are_in_round(deduction, is_due, index, round)
 

@@ -1,13 +1,6 @@
 // What the solver's loops keep true.
 part of solver
 
-spec fn only_due_lines_can_give(deduction: Deduction, is_due: [Bool]) -> Bool {
-  (width, height) = (deduction.board.width, deduction.board.height)
-  is_due.size == height + width
-    and (every y in 0..height { is_due[y] or deduction.has_exhausted(:row(y)) })
-    and (every x in 0..width { is_due[height + x] or deduction.has_exhausted(:column(x)) })
-}
-
 spec fn crosses_at_any(line: Line, other: Line, positions: [Int]) -> Bool {
   match other {
     :row(y) => line is :column(_) and positions.has(y)

@@ -37,6 +37,26 @@ pub fn filled_by<T: Plain>(width: Side, height: Side, value: fn(Cell) -> T) -> G
 
 pub fn Grid.has(self, cell: Cell) -> Bool { 0 <= cell.x < @width and 0 <= cell.y < @height }
 
+// Returns every cell, in reading order.
+pub fn Grid.cells(self) -> List<Cell> {
+  claim every cell: Cell { result.has(cell) == @has(cell) }
+
+  var cells = List<Cell>()
+  for y in 0..@height {
+    invariant every cell: Cell { cells.has(cell) == (@has(cell) and cell.y < y) }
+
+    for x in 0..@width {
+      invariant every cell: Cell {
+        cells.has(cell) == (@has(cell) and (cell.y < y or (cell.y == y and cell.x < x)))
+      }
+
+      cells.push(Cell { x, y })
+    }
+  }
+
+  cells
+}
+
 pub fn Grid.at<T: Plain>(self, cell: Cell) -> T { @rows[cell.y][cell.x] }
 
 pub fn Grid.set<T: Plain>(edit self, cell: Cell, value: T) { @rows[cell.y][cell.x] = value }

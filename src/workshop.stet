@@ -5,6 +5,7 @@ import ./drawings { Drawing }
 import ./fixes { Search }
 import ./grid { Cell, Side }
 import ./puzzles { Puzzle }
+import ./trials
 
 // A search solves about this many cells at a time, which takes some 10 ms, so keys stay prompt.
 const cells_per_turn = 10_000
@@ -40,7 +41,9 @@ pub type Workshop {
   // Suggestions are never left over from an earlier drawing.
   claim @search.puzzle == @puzzle
   // Nor is a choice of starting cells.
-  claim if @chooser is some(running) { running.trial.puzzle == @puzzle }
+  claim if @chooser is some(running) {
+    running.trial.puzzle == @puzzle and @puzzle.verdict() is :stalled
+  }
   // Whatever replaces the drawing keeps the old one, a single undo or redo away.
   claim every method {
     was = old @puzzle.drawing
@@ -81,7 +84,7 @@ pub fn Workshop.toggle(edit self) {
 
 // Makes the cursor's cell a starting cell, or an ordinary one again.
 pub fn Workshop.toggle_start(edit self) {
-  claim @puzzle.picture() == old @puzzle.picture()
+  claim @puzzle.drawing == (old @puzzle.drawing).with_start_toggled(old @cursor)
 
   @change_to(@puzzle.drawing.with_start_toggled(@cursor))
 }
@@ -158,20 +161,35 @@ pub fn Workshop.start_choosing(edit self) -> Bool {
   claim result or self == old self
 
   if @puzzle.verdict() is not :stalled { return false }
+  proof trials.enough_means_solved(@puzzle, [], @puzzle)
   @chooser = Chooser(@puzzle)
   true
 }
 
 // Gives the choice one short turn. If that finishes it, adds the cells and returns them.
 pub fn Workshop.choose(edit self) -> List<Cell>? {
+  claim result is not none or (@puzzle == old @puzzle and @undone == old @undone)
+  claim if result is some(cells) {
+    @puzzle.drawing == (old @puzzle.drawing).with_starts_added(cells)
+      and @puzzle.picture() == old @puzzle.picture()
+      and @puzzle.verdict() is :ready
+      and chooser.is_good_choice(old @puzzle, cells)
+  }
+
   edit running = try @chooser
   longest_line = max(@puzzle.picture().width, @puzzle.picture().height)
   cells = try running.advance(line_cells_per_turn.ceil_div(longest_line))
+  spec stalled = @puzzle.value
   @change_to(@puzzle.drawing.with_starts_added(cells))
+  proof chooser.choice_solves(stalled, cells, @puzzle)
   cells
 }
 
-pub fn Workshop.stop_choosing(edit self) { @chooser = none }
+pub fn Workshop.stop_choosing(edit self) {
+  claim @chooser is none and @puzzle == old @puzzle and @undone == old @undone
+
+  @chooser = none
+}
 
 // Moves to the best suggestion, or from one suggestion to the next. Returns false if there's none.
 pub fn Workshop.visit_next_fix(edit self) -> Bool {

@@ -43,8 +43,6 @@ pub fn Grid.cells(self) -> List<Cell> {
 
   var cells = List<Cell>()
   for y in 0..@height {
-    invariant every cell: Cell { cells.has(cell) == (@has(cell) and cell.y < y) }
-
     for x in 0..@width {
       invariant every cell: Cell {
         cells.has(cell) == (@has(cell) and (cell.y < y or (cell.y == y and cell.x < x)))

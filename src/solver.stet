@@ -229,8 +229,6 @@ pub fn Deduction.round_found(self, cell: Cell) -> Int? {
 
   var round = round_before_hints(@given.start, cell)
   for index, hint in @hints {
-    invariant round == round_told(@given, @hints[..index], cell)
-
     proof hint_tells_first(@given, @hints, index, cell)
     at = if hint.line is :row(_) { cell.x } else { cell.y }
     if hint.line.cell(at) == cell and hint.after[at] != hint.before[at] { round = hint.round }

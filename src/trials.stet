@@ -59,21 +59,19 @@ pub proof fn enough_means_solved(puzzle: Puzzle, cells: [Cell], changed: Puzzle)
   claim is_enough(puzzle, cells) == changed.deduction.is_complete()
 
   spec reached = changed.deduction.board
-  board_is_an_end(puzzle)
   board_is_an_end(changed)
   prove every board: Board, line: Line {
     is_line_exhausted(puzzle.given(), board, line)
       == is_line_exhausted(changed.given(), board, line)
   }
 
-  prove includes(reached, puzzle.given().start)
   deduction_stays_within(puzzle, reached)
   prove is_an_end(puzzle, reached) and knows_all(reached, cells)
   prove every board: Board {
     if is_an_end(puzzle, board) and knows_all(board, cells) { includes(board, reached) }
   } by {
     prove includes(board, changed.given().start)
-    deduction_stays_within(changed, board)
+    deduction_stays_within(changed, board)  // So the solver's end is the least of them all.
   }
 
   complete_is_full(reached)

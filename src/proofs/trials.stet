@@ -41,16 +41,6 @@ proof fn line_stays_within(clue: [Int], truth: [Bool], end: [Mark], before: [Mar
   require every at, mark in before { mark is :unknown or end[at] is not :unknown }
   claim after.size == end.size
     and every at, mark in after { mark is :unknown or end[at] is not :unknown }
-
-  prove agrees(truth, after)
-  prove every filling: [Bool] {
-    if agrees(filling, end) { agrees(filling, before) }
-  }
-
-  prove every at, mark in after { mark is :unknown or end[at] is not :unknown } by {
-    prove can_be(clue, end, at, truth[at])
-    prove mark is :unknown or not can_be(clue, end, at, not truth[at])
-  }
 }
 
 proof fn step_stays_within(

@@ -159,6 +159,7 @@ pub fn Workshop.think(edit self) {
 pub fn Workshop.start_choosing(edit self) -> Bool {
   claim result == (old @puzzle.verdict() is :stalled)
   claim result or self == old self
+  claim @puzzle == old @puzzle and @undone == old @undone
 
   if @puzzle.verdict() is not :stalled { return false }
   proof trials.enough_means_solved(@puzzle, [], @puzzle)

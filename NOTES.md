@@ -1,13 +1,16 @@
 # Notes
 
 ## Open questions
-- **Does `n` stop `S`?** It moves the cursor, but only the arrows and `h` `j` `k` `l` are taken to be
-  "moving the cursor", so it does.
+- **Should `puzzle.non` carry starting cells?** Its lines have no place for them, so a tester who
+  opens it has just the clues. By rule 2 it's then `READY` only if the clues alone settle every cell.
+  So a puzzle that needs its starting cells is `NOT READY` there, though the screen and `puzzle.txt`
+  call it ready.
 
 ## Rules that must always hold
 1. The clues always match my drawing exactly.
 2. My puzzle is marked ready only when line-by-line deduction settles every cell from just what my
-   testers are sent, the clues and the starting cells, so they can only arrive at my picture.
+   testers are sent, so they can only arrive at my picture. That's the clues and the starting cells,
+   but in `puzzle.non` it's the clues alone.
 3. Each hint follows from its line's clue, the starting cells and the hints before it.
 4. I'm never told that a cell needs a guess when some line would settle it.
 5. A suggested change does just what it says.
@@ -20,6 +23,8 @@
 10. Starting cells always agree with my drawing, and go with it through every undo, redo, save and
     rescue.
 11. When `S` finishes, the puzzle is ready, my picture is unchanged, and no cell that it added is spare.
+12. The clues in `puzzle.non` are exactly those of my drawing when I pressed `E`.
+13. `E` never changes my drawing, my steps to undo and redo, or `puzzle.txt`.
 
 ## Other rules
 - `--width` and `--height` only size a new drawing, and are 15 by default. A saved one keeps its size.
@@ -37,9 +42,13 @@
   undo. If it still can't at the end, it's rescued and printed, and the exit code is 1, or that of
   the signal. The last line names the rescue file, or says that none could be written.
 - A session whose last save works, or that only looked, writes no rescue file.
-- An export replaces `puzzle.txt`. Later strokes don't change that file until the next export.
-- A puzzle that isn't ready may be exported. The file says "NOT READY" at the top, and its hints stop
+- `e` replaces `puzzle.txt`, and `E` replaces `puzzle.non`, while I draw or in the hints. Nothing else
+  changes either file. A notice says where it went and how it's marked. If it can't be written, the
+  notice begins `Not exported:` and gives the reason, and an earlier file is left whole.
+- A puzzle that isn't ready may be exported. The file says "NOT READY" at the top, and any hints stop
   where deduction does.
+- `puzzle.non` has its title, width and height, then the rows' clues and the columns', and nothing
+  else. If the drawing has starting cells, the notice after `E` ends with `(clues only)`.
 - A blank drawing isn't ready.
 - "Nearby" is a cell that deduction leaves open, or one of the eight around it.
 - Resizing moves the right or the bottom edge, and can be undone. Undo doesn't outlast the session.
@@ -65,6 +74,7 @@
 - `S` takes at most five seconds up to 30 by 30. While it works, the last line says so, keys stay prompt,
   earlier strokes are saved on time, and the search for suggestions waits. Any key but a move, or any
   way of leaving, stops it with nothing added, and then does its usual job. So a second `S` starts again.
+  Only the arrows and `h` `j` `k` `l` are moves, so `n` stops it.
 - The cursor and the suggestion marks may cover a starting cell. If there are any, the sidebar counts
   them and explains their look, in the hints too. At 80 by 24 the cat's sidebar shows everything.
 - If there are starting cells, the line just under the grid of `puzzle.txt` explains them, and the words

@@ -23,7 +23,26 @@ pub fn Puzzle.new(take drawing: Drawing) -> Puzzle {
   Puzzle { drawing, deduction }
 }
 
+// Returns the puzzle that a tester faces if she's sent just the clues.
+pub fn Puzzle.without_starts(self) -> Puzzle {
+  claim result.picture() == @picture() and has_no_starts(result)
+
+  bare = Drawing(@picture())
+  if bare == @drawing { self } else { Puzzle(bare) }
+}
+
+pub spec fn has_no_starts(puzzle: Puzzle) -> Bool {
+  every cell: Cell {
+    if puzzle.given().start.has(cell) { puzzle.given().start.at(cell) is :unknown }
+  }
+}
+
 pub type Verdict = blank | stalled | ready
+
+// The mark that testers look for.
+pub fn Verdict.label(self) -> Str {
+  if self is :ready { "READY" } else { "NOT READY" }
+}
 
 pub fn Puzzle.verdict(self) -> Verdict {
   // It's ready just when something is drawn, and each cell is told at the start or by a hint.

@@ -87,7 +87,13 @@ fn run_on_screen(edit app: App, edit complaint: LogLine?) -> u8 {
 fn main() -> u8 {
   // However the view ends, the drawing is put away. That it's the latest one is only tested.
   claim after ui.run returned _ { put_away called }
-  claim never uses files except [files.read, Folder.save, Folder.rescue, Folder.export]
+  claim never uses files except [
+    files.read,
+    Folder.save,
+    Folder.rescue,
+    Folder.export,
+    Folder.export_non,
+  ]
 
   options = cli.read<Options>("nonogram") catch e {
     if e.reason is not :invalid { return cli.report(e) }

@@ -267,6 +267,14 @@ test "whatever touches the file, and however the session ends, what was drawn is
   }
 }
 
+test "E makes a new drawing's folder, and puts just puzzle.non in it" {
+  run_as_written()
+  Stdin.after(1s, "Eq")
+  expect main() == 0
+  expect folder_contents()
+    == [`puzzle.non title "NOT READY"/width 3/height 2//rows/0/0//columns/0/0/0`]
+}
+
 test "a size of 0 is refused" {
   Env.arguments = ["cat", "--width", "0"]
   expect main() == 2

@@ -149,7 +149,24 @@ test "S says that it's working, and moving the cursor changes nothing of what it
 }
 
 test "any other key stops S with nothing added, and then does its usual job" {
-  key = each(" ", "L", "\x1b[1;2C", "]", "s", "C", "u", "r", "n", "t", "e", "?", "q", "z", "\x1a")
+  key = each(
+    " ",
+    "L",
+    "\x1b[1;2C",
+    "]",
+    "s",
+    "C",
+    "u",
+    "r",
+    "n",
+    "t",
+    "e",
+    "E",
+    "?",
+    "q",
+    "z",
+    "\x1a",
+  )
   var app = app_for(diagonal(40))
   _ = frame_after(edit app, "]}u")
   var without = twin_of(app)

@@ -2,11 +2,13 @@
 import file_changes { Snapshot }
 import io
 import ./drawings { Drawing }
+import ./non_file
 import ./puzzles { Puzzle }
 import ./sheet
 
 const drawing_name = "drawing.txt"
 pub const export_name = "puzzle.txt"
+pub const non_name = "puzzle.non"
 
 pub type Folder {
   path: Path,
@@ -120,4 +122,11 @@ pub fn Folder.rescue(self, drawing: Drawing) -> Text {
 pub fn Folder.export(self, puzzle: Puzzle) {
   io.make_folders(@path)
   io.save("{@path}/{export_name}", sheet.to_text(puzzle))
+}
+
+pub fn Folder.export_non(self, puzzle: Puzzle) {
+  proved require puzzles.has_no_starts(puzzle)
+
+  io.make_folders(@path)
+  io.save("{@path}/{non_name}", non_file.to_text(puzzle))
 }

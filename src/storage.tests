@@ -116,3 +116,26 @@ test "whatever the disk does, a rescue harms no file, and one that's reported su
   Disk.restart(Sim.below(9))
   for (name, drawing) in rescued { expect drawings.parse(io.read_text("cat/{name}")) == drawing }
 }
+
+fn non_text(rows: Str) -> Text { non_file.to_text(Puzzle(drawn(rows)).without_starts()) }
+
+fn export_non(folder: Folder, rows: Str) { folder.export_non(Puzzle(drawn(rows)).without_starts()) }
+
+test "whatever the disk does, puzzle.non is whole, and one that's reported survives a power cut" {
+  folder = opened()
+  export_non(folder, "#.")
+  is_reported = simulate(() => sim.with_crashes(() => {
+    export_non(folder, "## ##") catch _ { return false }
+    true
+  }))
+
+  Disk.restart(Sim.below(9))
+  found = io.read_text("cat/puzzle.non")
+  expect found == non_text("## ##") or (found == non_text("#.") and not is_reported)
+}
+
+test "of two sessions that export at once, one's file is left whole" {
+  folder = opened()
+  _ = tasks.all(() => export_non(folder, "#."), () => export_non(folder, "## ##"))
+  expect [non_text("#."), non_text("## ##")].has(io.read_text("cat/puzzle.non"))
+}

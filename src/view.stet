@@ -5,6 +5,7 @@ import extra/tui { Event, Frame, Key }
 import ./canvas
 import ./grid { Line }
 import ./looks
+import ./puzzles { Puzzle }
 import ./sidebar
 import ./storage { Folder }
 import ./trail_view
@@ -55,6 +56,7 @@ pub fn show(edit app: App) {
   }
 
   if ui.is_pressed(:char('e'), help: "export") { app.notice = export(app) }
+  if ui.is_pressed(:char('E')) { app.notice = export_non(app) }
   if ui.is_pressed(:char('?'), help: "keys") { app.is_help_open = true }
   if ui.is_pressed(:char('q'), help: "quit") { ui.quit() }
   last_line(app)
@@ -124,8 +126,19 @@ fn save(edit app: App) {
 // Returns what to tell the setter.
 fn export(app: App) -> Text {
   app.folder.export(app.shop.puzzle) catch e { return "Not exported: {e}" }
-  status = if app.shop.puzzle.verdict() is :ready { "READY" } else { "NOT READY" }
-  "Exported to {storage.export_name} in the puzzle's folder, marked {status}."
+  "{exported_to(storage.export_name, app.shop.puzzle)}."
+}
+
+// Returns what to tell the setter. Without its starting cells, a ready puzzle may not be ready.
+fn export_non(app: App) -> Text {
+  sent = app.shop.puzzle.without_starts()
+  app.folder.export_non(sent) catch e { return "Not exported: {e}" }
+  caveat = if app.shop.puzzle.drawing.start_count() > 0 { " (clues only)" } else { "" }
+  "{exported_to(storage.non_name, sent)}{caveat}."
+}
+
+fn exported_to(name: Str, sent: Puzzle) -> Text {
+  "Exported to {name} in the puzzle's folder, marked {sent.verdict().label()}"
 }
 
 fn draw_picture(edit frame: Frame, shop: Workshop) {
@@ -209,6 +222,7 @@ const key_list = """
   t                      step through the hints
   Home  End              go to the first or the last hint
   e                      export the puzzle and its hints
+  E                      export a .non file, for an app
   q                      quit (the drawing saves itself)
   """
 

@@ -1,0 +1,141 @@
+// What the setter sees and sends when she presses E.
+import file_details
+import io
+import system { FakeDisk }
+import extra/term_ui as ui
+import ./non_file
+import ./puzzles { Puzzle }
+import ./samples { Sample, drawn }
+import ./screens { app_for, app_with, frame_after_search, screen_after, screen_in_time }
+import ./view { App }
+
+with Fs, Disk, FileInfo, FileControl = FakeDisk.new()
+
+const exported = "Exported to puzzle.non in the puzzle's folder"
+
+fn notice_after(edit app: App, keys: Str) -> Text {
+  copy screen_after(edit app, keys).lines()[23].trim()
+}
+
+// Returns puzzle.non, with a / after each line.
+fn sent() -> Text { io.read_text("cat/puzzle.non").replace("\n", "/") }
+
+fn sent_lines() -> List<Text> { sent().split('/').map(line => copy line) }
+
+test "E writes just puzzle.non, and says so" {
+  var app = app_with("#.# ...")
+  expect notice_after(edit app, "E") == "{exported}, marked READY."
+  expect sent() == `title "READY"/width 3/height 2//rows/1,1/0//columns/1/0/1/`
+  expect io.list_names("cat") == ["puzzle.non"]
+}
+
+test "another E replaces the file" {
+  var app = app_with("#. .#")
+  expect notice_after(edit app, "E") == "{exported}, marked NOT READY."
+  expect sent() == `title "NOT READY"/width 2/height 2//rows/1/1//columns/1/1/`
+  expect notice_after(edit app, "LE") == "{exported}, marked READY."
+  expect sent() == `title "READY"/width 2/height 2//rows/2/1//columns/1/2/`
+}
+
+test "the cat is NOT READY until its best suggestion is taken" {
+  var app = app_for(samples.cat())
+  _ = screen_after(edit app, "E")
+  lines = sent_lines()
+  expect sent().count("/") == 37 and lines[0] == `title "NOT READY"`
+  expect lines[4] == "rows" and lines[4 + 2] == "2,2,1"
+  expect lines[21] == "columns" and lines[21 + 7] == "2,2,5,1"
+
+  _ = frame_after_search(edit app)
+  _ = screen_after(edit app, "n E")
+  expect sent_lines()[0] == `title "READY"`
+}
+
+test "E works in the hints, and each export leaves the other alone" {
+  var app = app_with("#.# ...")
+  expect screen_after(edit app, "el tE").contains("HINT 1 OF")
+  expect sent_lines()[5] == "3" and io.read_text("cat/puzzle.txt").contains("\n1 1 |")
+
+  earlier = sent()
+  _ = screen_after(edit app, "tue")
+  expect sent() == earlier
+
+  _ = screen_after(edit app, "Er")
+  expect sent_lines()[5] == "1,1" and app.shop.puzzle.drawing == drawn("### ...")
+}
+
+test "a picture of 300 by 1 has 300 columns" {
+  var app = app_with("#".repeat(300))
+  _ = screen_after(edit app, "E")
+  expect sent() == `title "READY"/width 300/height 1//rows/300//columns/` + "1/".repeat(300)
+}
+
+test "the mark is for the clues alone, and the notice says so if there are starting cells" {
+  (rows, mark) = each(("@. .#", "NOT READY"), ("@# .#", "READY"))
+  var app = app_with(rows)
+  expect notice_after(edit app, "E") == "{exported}, marked {mark} (clues only)."
+  expect sent_lines()[0] == "title \"{mark}\""
+  expect notice_after(edit app, "e")
+    == "Exported to puzzle.txt in the puzzle's folder, marked READY."
+}
+
+test "a folder named puzzle.non is left alone, and the next stroke is saved" {
+  var app = app_with("#.# ..."), session = ui.Session.new((80, 24))
+  io.make_folders("cat/puzzle.non")
+  notice = notice_after(edit app, "E")
+  expect notice.starts_with("Not exported:") and notice.contains("folder")
+  expect io.list_names("cat/puzzle.non").is_empty()
+  _ = screen_in_time(edit app, edit session, " ", 250ms)
+  expect io.read_text("cat/drawing.txt") == "..#\n...\n"
+}
+
+test "a full disk leaves the earlier file whole" {
+  var app = app_with("#.# ...")
+  _ = screen_after(edit app, "E")
+  earlier = sent()
+  Fs.free_bytes = 0
+  expect screen_after(edit app, " E").contains("Not exported:")
+  expect sent() == earlier
+}
+
+test "a link named puzzle.non doesn't let E change another file" {
+  var app = app_with("#.# ...")
+  _ = screen_after(edit app, "e")
+  io.save("cat/drawing.txt", "#.#\n...\n")
+  before = (file("drawing.txt"), file("puzzle.txt"))
+  file_details.make_symlink(each("drawing.txt", "puzzle.txt"), "cat/puzzle.non")
+  expect screen_after(edit app, "E").contains("Not exported:")
+  expect (file("drawing.txt"), file("puzzle.txt")) == before
+}
+
+fn file(name: Str) -> Text? {
+  if io.exists("cat/{name}") { io.read_text("cat/{name}") } else { none }
+}
+
+test "among any keys, only E writes puzzle.non, and it changes nothing else" (
+  sample: Sample,
+  choices: [u8; 12],
+) {
+  var app = app_for(sample.drawing())
+  keys = "ljLJ  ][urtsSeEEE".char_list()
+  for choice in choices {
+    key = keys[choice % keys.size]
+    before = copy app
+    (sheet, earlier) = (file("puzzle.txt"), file("puzzle.non"))
+    _ = screen_after(edit app, "{key}")
+    if key == 'E' {
+      expect app.shop == before.shop and app.shown_hint == before.shown_hint
+      expect file("puzzle.txt") == sheet
+      expect file("puzzle.non")
+        == non_file.to_text(Puzzle(before.shop.puzzle.drawing).without_starts())
+    } else {
+      expect file("puzzle.non") == earlier
+    }
+  }
+}
+
+test "? lists E, and still fits on the screen" {
+  var app = app_with("#")
+  screen = screen_after(edit app, "?")
+  expect screen.contains("E                      export a .non file, for an app")
+  expect screen.contains("Press any key to go back.")
+}

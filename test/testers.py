@@ -147,9 +147,20 @@ def check(picture, shown, verdict):
     # The file differs from the picture in its first cell, which Space puts right.
     text = "\n".join(picture) + "\n"
     (folder / "drawing.txt").write_text({"#": ".", ".": "#"}[text[0]] + text[1:])
-    run(folder, (shown, " eq"))
+    run(folder, (shown, " eEq"))
     assert (folder / "drawing.txt").read_text() == text
     check_export(folder, picture, verdict)
+    check_non(folder, picture, verdict)
+
+
+def check_non(folder, picture, verdict):
+    def clue_lines(lines):
+        return "".join(",".join(map(str, runs(line) or [0])) + "\n" for line in lines)
+
+    assert (folder / "puzzle.non").read_bytes().decode() == (
+        f'title "{verdict}"\nwidth {len(picture[0])}\nheight {len(picture)}\n\n'
+        f"rows\n{clue_lines(picture)}\ncolumns\n{clue_lines(zip(*picture))}"
+    )
 
 
 def check_export(folder, picture, verdict):
@@ -198,11 +209,12 @@ def check_chosen(name, picture, sample_size):
     folder.mkdir()
     text = "\n".join(picture) + "\n"
     (folder / "drawing.txt").write_text(text)
-    _, waited = run(folder, ("Found in round", "S"), ("Added", "eq"))
+    _, waited = run(folder, ("Found in round", "S"), ("Added", "eEq"))
     assert waited < 5, f"S took {waited} s for {name}"
     saved = (folder / "drawing.txt").read_text()
     assert saved.replace("@", "#").replace("x", ".") == text
     check_export(folder, picture, "READY")
+    check_non(folder, picture, "NOT READY")  # It has none of the starting cells.
 
     rows, columns, start = read_puzzle((folder / "puzzle.txt").read_text())
     cells = [(y, x) for y, row in enumerate(start) for x, mark in enumerate(row) if mark != "?"]

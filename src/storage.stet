@@ -127,6 +127,16 @@ pub fn Folder.export(self, puzzle: Puzzle) {
 pub fn Folder.export_non(self, puzzle: Puzzle) {
   proved require puzzles.has_no_starts(puzzle)
 
+  // It writes no other file, and only succeeds once the puzzle's text has been written.
+  claim before io.save(path, _, _) { path == @non_path() }
+  claim if succeeds {
+    any io.save(_, written, _) returned _ { written == non_file.to_text(puzzle).bytes }
+  }
+
+  claim never uses files except [io.make_folders, io.save]
+
   io.make_folders(@path)
-  io.save("{@path}/{non_name}", non_file.to_text(puzzle))
+  io.save(@non_path(), non_file.to_text(puzzle))
 }
+
+fn Folder.non_path(self) -> Path { "{@path}/{non_name}" }

@@ -131,6 +131,9 @@ fn export(app: App) -> Text {
 
 // Returns what to tell the setter. Without its starting cells, a ready puzzle may not be ready.
 fn export_non(app: App) -> Text {
+  claim before Folder.export_non(_, exported) { exported.picture() == app.shop.puzzle.picture() }
+  claim never uses files except [Folder.export_non]
+
   sent = app.shop.puzzle.without_starts()
   app.folder.export_non(sent) catch e { return "Not exported: {e}" }
   caveat = if app.shop.puzzle.drawing.start_count() > 0 { " (clues only)" } else { "" }

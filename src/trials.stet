@@ -60,6 +60,8 @@ pub proof fn enough_means_solved(puzzle: Puzzle, cells: [Cell], changed: Puzzle)
 
   spec reached = changed.deduction.board
   board_is_an_end(changed)
+
+  // The two puzzles have the same numbers, so their lines settle the same cells.
   prove every board: Board, line: Line {
     is_line_exhausted(puzzle.given(), board, line)
       == is_line_exhausted(changed.given(), board, line)
@@ -70,8 +72,8 @@ pub proof fn enough_means_solved(puzzle: Puzzle, cells: [Cell], changed: Puzzle)
   prove every board: Board {
     if is_an_end(puzzle, board) and knows_all(board, cells) { includes(board, reached) }
   } by {
-    prove includes(board, changed.given().start)
-    deduction_stays_within(changed, board)  // So the solver's end is the least of them all.
+    prove includes(board, changed.given().start)  // It knows the old starting cells and the new.
+    deduction_stays_within(changed, board)        // So the solver's end is the least of them all.
   }
 
   complete_is_full(reached)

@@ -1,10 +1,7 @@
 # Notes
 
 ## Open questions
-- **Should `puzzle.non` carry starting cells?** Its lines have no place for them, so a tester who
-  opens it has just the clues. By rule 2 it's then `READY` only if the clues alone settle every cell.
-  So a puzzle that needs its starting cells is `NOT READY` there, though the screen and `puzzle.txt`
-  call it ready.
+None.
 
 ## Rules that must always hold
 1. The clues always match my drawing exactly.

@@ -107,6 +107,16 @@ test "a link named puzzle.non doesn't let E change another file" {
   expect (file("drawing.txt"), file("puzzle.txt")) == before
 }
 
+test "nothing is exported once drawing.txt has become a link" {
+  io.make_folders("cat")
+  io.save("cat/drawing.txt", "#.#\n...\n")
+  var app = app_with(".")
+  io.rename("cat/drawing.txt", "cat/puzzle.non")
+  file_details.make_symlink("puzzle.non", "cat/drawing.txt")
+  expect notice_after(edit app, each("E", "e")).starts_with("Not exported:")
+  expect file("puzzle.non") == "#.#\n...\n" and file("puzzle.txt") is none
+}
+
 fn file(name: Str) -> Text? {
   if io.exists("cat/{name}") { io.read_text("cat/{name}") } else { none }
 }

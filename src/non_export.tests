@@ -117,6 +117,43 @@ test "nothing is exported once drawing.txt has become a link" {
   expect file("puzzle.non") == "#.#\n...\n" and file("puzzle.txt") is none
 }
 
+table FileName | text: Str {
+  drawing      | "drawing.txt"
+  sheet        | "puzzle.txt"
+  non          | "puzzle.non"
+  other        | "v1.txt"
+}
+
+type Link = symbolic | hard
+
+// Moves a file, and leaves a link to it under its old name.
+data Relinking { from: FileName, to: FileName, link: Link }
+
+fn relink(step: Relinking) {
+  if step.from == step.to { return }
+  from: Path = "cat/{step.from.text}"
+  to: Path = "cat/{step.to.text}"
+  if file_details.metadata(from, follow: false) is none { return }
+  if file_details.metadata(to, follow: false) is not none { return }
+  io.rename(from, to)
+  match step.link {
+    :symbolic =>
+      file_details.make_symlink_below(io.Folder.open_to_edit("cat"), step.from.text, step.to.text)
+    :hard => file_details.make_hard_link(to, from)
+  }
+}
+
+test "however the folder's files are linked, no export changes what drawing.txt holds" (
+  steps: [Relinking; 6],
+) {
+  io.make_folders("cat")
+  io.save("cat/drawing.txt", "#.#\n...\n")
+  var app = app_with(".")
+  for step in steps { relink(step) }
+  _ = screen_after(edit app, "eE")
+  expect io.read_text("cat/drawing.txt") == "#.#\n...\n"
+}
+
 fn file(name: Str) -> Text? {
   if io.exists("cat/{name}") { io.read_text("cat/{name}") } else { none }
 }

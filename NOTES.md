@@ -22,6 +22,7 @@ None.
 11. When `S` finishes, the puzzle is ready, my picture is unchanged, and no cell that it added is spare.
 12. The clues in `puzzle.non` are exactly those of my drawing when I pressed `E`.
 13. `E` never changes my drawing, my steps to undo and redo, or `puzzle.txt`.
+14. An export never replaces my drawing.
 
 ## Other rules
 - `--width` and `--height` only size a new drawing, and are 15 by default. A saved one keeps its size.
@@ -35,6 +36,7 @@ None.
 - A `drawing.txt` that isn't a drawing, or that another program changes during a session, is never
   overwritten. Such a change makes the next stroke's save fail, and a file that's been removed is
   written again. A session that has saved anything also looks for both on the way out.
+- A `drawing.txt` that's a hard link is an ordinary file, since an export can't change it.
 - If the drawing can't be saved, a warning stays on the screen until a save works, even after an
   undo. If it still can't at the end, it's rescued and printed, and the exit code is 1, or that of
   the signal. The last line names the rescue file, or says that none could be written.

@@ -1,5 +1,6 @@
 // The folder that holds one puzzle's files.
 import file_changes { Snapshot }
+import file_details
 import io
 import ./drawings { Drawing }
 import ./non_file
@@ -20,12 +21,13 @@ pub type Folder {
   has_written: Bool = false,
 }
 
-pub type StorageError = unreadable(drawings.ParseError) | changed_elsewhere
+pub type StorageError = unreadable(drawings.ParseError) | linked | changed_elsewhere
 
 pub StorageError is Shown {
   fn text(self) -> LogLine {
     match self {
       :unreadable(reason) => "{drawing_name} isn't a drawing: {reason}"
+      :linked => "drawing.txt is a link, and has to be an ordinary file"
       :changed_elsewhere => "another program has changed {drawing_name}"
     }
   }
@@ -33,12 +35,19 @@ pub StorageError is Shown {
 
 // Returns the folder and its drawing, or `fresh` if it has none yet. This writes nothing.
 pub fn open(path: Path, take fresh: Drawing) -> (Folder, Drawing) {
+  refuse_linked_drawing(path)
   contents = io.read("{path}/{drawing_name}") catch io.Error { reason: :missing, .. } {
     return (Folder { path, saved: fresh, own_contents: [] }, fresh)
   }
 
   drawing = drawings.parse(contents.utf8_lossy()) catch e { fail StorageError.unreadable(e) }
   (Folder { path, saved: drawing, own_contents: [contents] }, drawing)
+}
+
+// A link could lead to a file that an export replaces.
+fn refuse_linked_drawing(folder: Path) {
+  found = file_details.metadata("{folder}/{drawing_name}", follow: false)
+  if found?.kind == :link { fail StorageError.linked }
 }
 
 pub fn Folder.needs_save(self, drawing: Drawing) -> Bool { @saved != drawing }
@@ -120,8 +129,7 @@ pub fn Folder.rescue(self, drawing: Drawing) -> Text {
 
 // The clues and the hints go in one file, so that they're always for the same drawing.
 pub fn Folder.export(self, puzzle: Puzzle) {
-  io.make_folders(@path)
-  io.save("{@path}/{export_name}", sheet.to_text(puzzle))
+  @write_export("{@path}/{export_name}", sheet.to_text(puzzle))
 }
 
 pub fn Folder.export_non(self, puzzle: Puzzle) {
@@ -133,10 +141,15 @@ pub fn Folder.export_non(self, puzzle: Puzzle) {
     any io.save(_, written, _) returned _ { written == non_file.to_text(puzzle).bytes }
   }
 
-  claim never uses files except [io.make_folders, io.save]
+  claim never uses files except [files.read, io.make_folders, io.save]
 
+  @write_export(@non_path(), non_file.to_text(puzzle))
+}
+
+fn Folder.write_export(self, file: Path, text: Str) {
+  refuse_linked_drawing(@path)
   io.make_folders(@path)
-  io.save(@non_path(), non_file.to_text(puzzle))
+  io.save(file, text)
 }
 
 fn Folder.non_path(self) -> Path { "{@path}/{non_name}" }

@@ -1,4 +1,5 @@
 // These tests run the real main on a fake terminal. Time is simulated, so waiting takes no time.
+import file_changes
 import file_details
 import sockets { FakeSignals }
 import system { FakeDisk, FakeEnv, FakeLog, FakeStdin, FakeStdout }
@@ -296,6 +297,31 @@ test "whatever touches the file, and however the session ends, what was drawn is
     expect folder_contents() == ["drawing.txt {drawing}"]
     expect code == leaving.code and Log.lines.is_empty()
   }
+}
+
+// Begins to save a file, as another session would, and goes no further until `time` has passed.
+fn freeze_in_save(name: Str, time: Duration) {
+  folder = io.Folder.open_to_edit("cat")
+  file_changes.with_uncommitted_file_in(folder, name, file_changes.SaveOptions {}, _ => {
+    _ = tasks.sleep(time)
+  })
+}
+
+fn has_shown(text: Str) -> Bool { Stdout.out.contains(text) }
+
+test "beside a frozen save there's a warning, keys work, and the save is tried again" {
+  run_as_written()
+  put_file("drawing.txt", small_drawing)
+  Stdin.after(1s, " ")
+  Stdin.after(3s, "j")
+  code = session_beside(:quit, () => {
+    freeze_in_save("drawing.txt", 3.5s)
+    expect has_shown("Not saved:") and has_shown("Cell 2,1") and saved() == small_drawing
+    _ = tasks.sleep(500ms)
+    expect saved() == "#..\n...\n...\n"
+  })
+
+  expect code == 0 and io.list_names("cat") == ["drawing.txt"]
 }
 
 test "E makes a new drawing's folder, and puts just puzzle.non in it" {

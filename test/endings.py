@@ -3,41 +3,14 @@
 
 Only a real terminal can hang up or stop taking output, and only a real signal kills.
 """
-import fcntl
-import os
 import pathlib
-import pty
-import select
 import signal
-import struct
-import subprocess
 import termios
 import time
 
+from terminals import Session
+
 LEAVE_FULL_SCREEN = b"\x1b[?1049l"
-
-
-class Session:
-    def __init__(self, folder):
-        ours, self.theirs = pty.openpty()
-        self.terminal = open(ours, "r+b", buffering=0)
-        self.output = b""
-        fcntl.ioctl(self.theirs, termios.TIOCSWINSZ, struct.pack("HHHH", 24, 80, 0, 0))
-        self.child = subprocess.Popen(
-            [os.environ["PROGRAM"], folder],
-            stdin=self.theirs,
-            stdout=self.theirs,
-            stderr=self.theirs,
-            start_new_session=True,
-            preexec_fn=lambda: fcntl.ioctl(0, termios.TIOCSCTTY, 0),
-        )
-
-    def wait_until(self, is_done):
-        deadline = time.monotonic() + 30
-        while not is_done():
-            assert time.monotonic() < deadline, f"it's stuck at {self.output[-300:]}"
-            if select.select([self.terminal], [], [], 0.02)[0]:
-                self.output += self.terminal.read(1 << 16)
 
 
 def close_terminal(session):
@@ -65,15 +38,12 @@ def check(end):
     folder.mkdir()
     drawing = folder / "drawing.txt"
     drawing.write_text("...\n...\n...\n")
-    session = Session(folder)
-    try:
+    with Session(folder) as session:
         session.wait_until(lambda: b"Found in round" in session.output)
         session.terminal.write(b" ")
         session.wait_until(lambda: drawing.read_text().startswith("#"))
         drawing.write_text("##\n##\n")
         end(session)
-    finally:
-        session.child.kill()
     files = {file.name: file.read_text() for file in folder.iterdir()}
     assert files == {"drawing.txt": "##\n##\n", "rescued-1.txt": "#..\n...\n...\n"}, (folder, files)
 

@@ -324,6 +324,35 @@ test "beside a frozen save there's a warning, keys work, and the save is tried a
   expect code == 0 and io.list_names("cat") == ["drawing.txt"]
 }
 
+test "whichever files others are frozen in saving, a stroke is kept and leaving is prompt" (
+  is_frozen: [Bool; 5],
+  leaving: Leaving,
+) {
+  run_as_written()
+  put_file("drawing.txt", small_drawing)
+  names = ["drawing.txt", "rescued-1.txt", "rescued-2.txt", "puzzle.txt", "puzzle.non"]
+  stroked = "#..\n...\n...\n"
+  Stdin.after(1s, " eE")
+  Stdin.after(3s, "j")
+  _ = tasks.all(
+    () => {
+      start = Clock.monotonic()
+      _ = session_beside(leaving, end: 5s, others: () => {
+        _ = tasks.sleep(2.9s)
+        expect saved() == stroked or has_shown("Not saved:")
+        _ = tasks.sleep(600ms)
+        expect has_shown("Cell 2,1")
+      })
+
+      expect Clock.monotonic() - start < 10s
+      first_free = is_frozen[1..3].find(false) else 2
+      kept_as = if is_frozen[0] { "rescued-{first_free + 1}.txt" } else { "drawing.txt" }
+      expect io.read_text("cat/{kept_as}") == stroked
+    },
+    () => tasks.each_index(5, f: at => if is_frozen[at] { freeze_in_save(names[at], 1m) }),
+  )
+}
+
 test "E makes a new drawing's folder, and puts just puzzle.non in it" {
   run_as_written()
   Stdin.after(1s, "Eq")

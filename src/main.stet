@@ -87,6 +87,10 @@ fn run_on_screen(edit app: App, edit complaint: LogLine?) -> u8 {
 fn main() -> u8 {
   // However the view ends, the drawing is put away. That it's the latest one is only tested.
   claim after ui.run returned _ { put_away called }
+
+  // It never waits long for another session, which may be frozen.
+  claim before io.update(_, _, wait, _) { wait <= 100ms }
+  claim before io.save_new(_, _, wait) { wait <= 100ms }
   claim never uses files except [
     files.read,
     Folder.save,

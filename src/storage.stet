@@ -11,6 +11,10 @@ const drawing_name = "drawing.txt"
 pub const export_name = "puzzle.txt"
 pub const non_name = "puzzle.non"
 
+// How long to wait for another session that's writing the same file. It may be frozen, and no key
+// works meanwhile.
+const longest_wait = 50ms
+
 pub type Folder {
   path: Path,
   // The drawing that needs no saving, or none if a failed save has left the file in doubt.
@@ -21,7 +25,7 @@ pub type Folder {
   has_written: Bool = false,
 }
 
-pub type StorageError = unreadable(drawings.ParseError) | linked | changed_elsewhere
+pub type StorageError = unreadable(drawings.ParseError) | linked | changed_elsewhere | busy
 
 pub StorageError is Shown {
   fn text(self) -> LogLine {
@@ -29,6 +33,7 @@ pub StorageError is Shown {
       :unreadable(reason) => "{drawing_name} isn't a drawing: {reason}"
       :linked => "drawing.txt is a link, and has to be an ordinary file"
       :changed_elsewhere => "another program has changed {drawing_name}"
+      :busy => "another program is in the middle of saving {drawing_name}"
     }
   }
 }
@@ -56,21 +61,17 @@ pub fn Folder.save(edit self, drawing: Drawing) {
   // A drawing only counts as saved once its text has been written, and after a failure none does.
   claim if succeeds { @saved == drawing } else { @saved is none }
   claim if succeeds and old @saved != drawing {
-    any Snapshot.replace_if_unchanged(_, _, written) returned _ {
+    any replace_if_unchanged(_, _, written) returned _ {
       written == drawings.to_text(drawing).bytes
     }
   }
 
   // It only replaces what this session has read or written.
-  claim before Snapshot.replace_if_unchanged(replaced, _, _) {
+  claim before replace_if_unchanged(replaced, _, _) {
     if replaced.bytes is some(found) { (old @own_contents).has(found) }
   }
 
-  claim never uses files except [
-    io.make_folders,
-    file_changes.snapshot,
-    Snapshot.replace_if_unchanged,
-  ]
+  claim never uses files except [io.make_folders, file_changes.snapshot, replace_if_unchanged]
 
   if not @needs_save(drawing) { return }
   @saved = none
@@ -84,10 +85,32 @@ pub fn Folder.save(edit self, drawing: Drawing) {
   // A save can fail after it has replaced the file, so until it succeeds, either may be there.
   contents = drawings.to_text(drawing).into_bytes()
   @own_contents.push_unique(contents)
-  seen.replace_if_unchanged(file, contents)
+  replace_if_unchanged(seen, file, contents)
   @saved = drawing
   @own_contents = [contents]
   @has_written = true
+}
+
+// Snapshot's own method waits for its turn without end, and a deadline around it would also cut off
+// a slow disk's syncs. This limits just the wait.
+fn replace_if_unchanged(seen: Snapshot, file: Path, contents: [u8]) {
+  claim if succeeds { io.update returned _ }
+  claim never uses files except [io.update]
+
+  io.update(
+    file,
+    wait: longest_wait,
+    f: found => replacement(seen, found, contents),
+  ) catch io.Error { reason: :busy, .. } {
+    fail StorageError.busy
+  }
+}
+
+fn replacement(seen: Snapshot, found: [u8]?, contents: [u8]) -> List<u8> {
+  claim if found == seen.bytes { succeeds and result == contents } else { fails }
+
+  if found != seen.bytes { fail StorageError.changed_elsewhere }
+  copy contents
 }
 
 // Like `save`, but looks again at a file that this session has written, since another program may
@@ -118,7 +141,8 @@ pub fn Folder.rescue(self, drawing: Drawing) -> Text {
   var number = 1
   loop {
     name = "rescued-{number}.txt"
-    io.save_new("{@path}/{name}", contents) catch io.Error { reason: :exists, .. } {
+    io.save_new("{@path}/{name}", contents, wait: longest_wait) catch e {
+      if e.reason is not :exists | :busy { fail e }
       number += 1
       continue
     }

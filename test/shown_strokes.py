@@ -1,0 +1,40 @@
+#!/usr/bin/env python3
+"""Draws on a large picture while changes are being tried, and looks for the stroke once it shows.
+
+Solving takes no time in a simulated test, so only in the built program can it hold up a save.
+"""
+import pathlib
+import random
+import time
+
+from terminals import Session
+
+
+def check(side, pause, patience):
+    rng = random.Random(1)
+    rows = [
+        "".join(".#"[rng.random() < 0.6 + 0.25 * x / side] for x in range(side))
+        for _ in range(side)
+    ]
+    drawing = pathlib.Path(f"shaded-{side}") / "drawing.txt"
+    drawing.parent.mkdir()
+    drawing.write_text("\n".join(rows) + "\n")
+    assert rows[0][0] == "#"
+    stroked = "." + drawing.read_text()[1:]
+    new_clue = [str(len(run)) for run in rows[0][1:].split(".") if run]
+
+    with Session(drawing.parent) as session:
+        session.wait_for("Trying 1 of", patience)
+        session.output = b""
+        session.terminal.write(b" ")
+        session.wait_for(f"Row 1: {' '.join(new_clue[:5])}", patience)
+        time.sleep(pause)
+        assert drawing.read_text() == stroked, "the stroke isn't saved"
+        session.terminal.close()
+        session.wait_for_end(patience)
+        assert drawing.read_text() == stroked
+
+
+if __name__ == "__main__":
+    check(300, pause=0.5, patience=30)
+    check(400, pause=0.5, patience=60)  # A fast machine solves the first within the pause.

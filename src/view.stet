@@ -28,6 +28,11 @@ pub data App {
 
 // This runs again after every key or timer, so the state only changes inside a handler.
 pub fn show(edit app: App) {
+  // A large picture is never left to be painted while it's unsaved, except under a warning.
+  claim max(app.shop.puzzle.picture().width, app.shop.puzzle.picture().height) <= 100
+    or not app.folder.needs_save(app.shop.puzzle.drawing)
+    or not app.save_warning.is_empty()
+
   ui.intercept_keys(event => {
     // Keys can come faster than they're solved. After a signal, stop at once to leave time to save.
     if not tasks.yield_now() {

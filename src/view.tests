@@ -269,6 +269,27 @@ test "however the keys come, none is handled while an old change is unsaved" (st
 
 fn on_disk() -> Drawing { app_with("... ...").shop.puzzle.drawing }
 
+// Whatever comes next may take a minute, so neither the save nor the warning can be left to it.
+test "a picture over 100 on a side is only ever shown saved, or under a warning" (
+  is_wide: Bool,
+  steps: [(u8, Bool); 8],
+) {
+  (width, height) = if is_wide { (110, 3) } else { (3, 110) }
+  start = Drawing(grid.filled_by(width, height, cell => cell.x == cell.y))
+  var app = app_for(start), session = ui.Session.new((80, 24))
+  keys = "  lLJ[]\{}urtsCSSn?eE".char_list()
+  for (choice, is_full) in steps {
+    Fs.free_bytes = if is_full { 0 } else { 1_000_000 }
+    session.send_keys("{keys[choice % keys.size]}")
+    for _ in 0..2 {
+      frame = session.render((edit provider) => with ui.View = edit provider { show(edit app) })
+      on_file = storage.open("cat", start).1
+      expect on_file == app.shop.puzzle.drawing or frame.text().contains("Not saved:")
+      session.advance(search_pause)
+    }
+  }
+}
+
 test "a warning stays until a save works, which needs no further stroke" {
   var app = app_with(".."), session = ui.Session.new((80, 24))
   Fs.free_bytes = 0

@@ -23,6 +23,8 @@ None.
 12. The clues in `puzzle.non` are exactly those of my drawing when I pressed `E`.
 13. `E` never changes my drawing, my steps to undo and redo, or `puzzle.txt`.
 14. An export never replaces my drawing.
+15. A change that I've seen is promptly saved, or I'm warned, at any size and whatever another session
+    does.
 
 ## Other rules
 - `--width` and `--height` only size a new drawing, and are 15 by default. A saved one keeps its size.
@@ -30,9 +32,9 @@ None.
 - Where `]` or `}` would grow a side past 300, a notice gives the limit, and undo and redo keep their
   steps. The other side of a larger drawing can still grow, up to 300.
 - Nothing is written until the drawing changes or is exported. A change is saved within about a
-  quarter of a second of being solved, even if more keys are waiting. It's also saved before Ctrl-Z
-  suspends the program, and on the way out, even after Ctrl-C or SIGTERM.
-- SIGTERM or closing the terminal drops any keys that the program hasn't reached yet.
+  quarter of a second of being solved, even if more keys are waiting, and on a picture with a side over
+  100, before it shows. It's also saved before Ctrl-Z suspends the program, and on the way out, even
+  after Ctrl-C or SIGTERM.
 - A `drawing.txt` that isn't a drawing, or that another program changes during a session, is never
   overwritten. Such a change makes the next stroke's save fail, and a file that's been removed is
   written again. A session that has saved anything also looks for both on the way out.

@@ -14,6 +14,9 @@ import ./workshop { Direction, Workshop }
 const search_pause = 5ms
 const save_interval = 250ms
 
+// Up to this size, a solve takes some 30 ms at worst, so a save can wait for its timer.
+const max_quick_side = 100
+
 pub data App {
   shop: Workshop,
   folder: Folder,
@@ -26,7 +29,8 @@ pub data App {
   save_due: MonotonicTime = MonotonicTime.distant_past(),
 }
 
-// This runs again after every key or timer, so the state only changes inside a handler.
+// This runs again after every key or timer, so the state only changes inside a handler, or in the
+// save that follows one.
 pub fn show(edit app: App) {
   // A large picture is never left to be painted while it's unsaved, except under a warning.
   claim max(app.shop.puzzle.picture().width, app.shop.puzzle.picture().height) <= 100
@@ -66,6 +70,7 @@ pub fn show(edit app: App) {
   if ui.is_pressed(:char('q'), help: "quit") { ui.quit() }
   last_line(app)
   if app.is_help_open { help_dialog(edit app) }
+  save_before_showing(edit app)
 }
 
 fn last_line(app: App) {
@@ -120,6 +125,16 @@ fn autosave(edit app: App) {
   if not app.folder.needs_save(app.shop.puzzle.drawing) { return }
   if ui.every("save", save_interval) { save(edit app) }
   if not app.save_warning.is_empty() { ui.text(app.save_warning, style: ui.theme().error) }
+}
+
+// Solving a larger picture can hold up timers and painting for minutes, so its save can't be left
+// for later. A small one's can, which spares quick strokes a wait for the disk.
+fn save_before_showing(edit app: App) {
+  picture = app.shop.puzzle.picture()
+  if max(picture.width, picture.height) <= max_quick_side { return }
+  if app.save_warning.is_empty() and app.folder.needs_save(app.shop.puzzle.drawing) {
+    save(edit app)
+  }
 }
 
 fn save(edit app: App) {

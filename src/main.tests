@@ -299,6 +299,28 @@ test "whatever touches the file, and however the session ends, what was drawn is
   }
 }
 
+test "a key that comes in two pieces leaves the drawing alone" {
+  run_as_written()
+  put_file("drawing.txt", "@.#\n..#\n")
+  key = each("\x1b[C", "\x1b[D", "\x1b[A", "\x1b[B", "\x1b[H", "\x1b[F", "\x1b[3~")
+  (cut, gap) = (each(1, 2), each(60ms, 300ms))
+  Stdin.after(1s, key[..cut])
+  Stdin.after(1s + gap, key[cut..])
+  Stdin.after(3s, "u")
+  Stdin.after(4s, "q")
+  expect main() == 0 and saved() == "@.#\n..#\n" and has_shown("Nothing to undo.")
+}
+
+test "Esc alone leaves the hints, and a later [ crops" {
+  run_as_written()
+  put_file("drawing.txt", "@.#\n..#\n")
+  Stdin.after(500ms, each("l", "t"))
+  Stdin.after(1s, "\x1b")
+  Stdin.after(1s + each(600ms, 1s), "[")
+  Stdin.after(3s, "q")
+  expect main() == 0 and saved() == "@.\n..\n"
+}
+
 // Begins to save a file, as another session would, and goes no further until `time` has passed.
 fn freeze_in_save(name: Str, time: Duration) {
   folder = io.Folder.open_to_edit("cat")

@@ -5,6 +5,7 @@ import sockets { FakeSignals }
 import system { FakeDisk, FakeEnv, FakeLog, FakeStdin, FakeStdout }
 import tasks
 import unix { FakeTerminal, SignalKind }
+import extra/tui
 
 with Env = FakeEnv { vars: Map(), arguments: ["cat", "--width", "3", "--height", "2"] },
   Fs, Disk, FileInfo, FileControl = FakeDisk.new(),
@@ -319,6 +320,66 @@ test "Esc alone leaves the hints, and a later [ crops" {
   Stdin.after(1s + each(600ms, 1s), "[")
   Stdin.after(3s, "q")
   expect main() == 0 and saved() == "@.\n..\n"
+}
+
+const terminal_keys: List<Text> = [
+  " ",
+  "t",
+  "l",
+  "é",
+  "\x1b",
+  "\x1bC",
+  "\x1b[A",
+  "\x1b[B",
+  "\x1b[C",
+  "\x1b[D",
+  "\x1bOC",
+  "\x1bOH",
+  "\x1b[1;2C",
+  "\x1b[1;2B",
+  "\x1b[H",
+  "\x1b[F",
+  "\x1b[3~",
+  "\x1b\x1b[C",
+  "\x1bOS",
+  "\x1b[[C",
+  "\x1b[<0;5;5M",
+  "\x1b[M CC",
+  "\x1b[200~[ C\x1b[201~",
+]
+
+type Gap = Int where 0 <= it <= 500
+
+// A key, and the milliseconds between each of its bytes and the next.
+data SlowKey { choice: u8, gaps: [Gap; 3] }
+
+// Returns the drawing and the screen that a session is left with.
+fn outcome_of(keys: [SlowKey], is_split: Bool) -> (Text, Text) {
+  put_file("drawing.txt", "@.#.\n.#..\n..#x\n")
+  Stdout.out.clear()
+  var time = 1s
+  for key in keys {
+    for at, byte in terminal_keys[key.choice % terminal_keys.size].bytes {
+      if is_split and at > 0 { time += Duration.from_ms(key.gaps[at % 3]) }
+      Stdin.after(time, [byte])
+    }
+
+    time += 1s
+  }
+
+  Stdin.after(time, "q")
+  expect main() == 0
+  var screen = tui.Pane.new(80, 24, 0)
+  _ = screen.push(Stdout.out.cut_bytes("\x1b[?1049l").0)
+  (saved(), screen.frame(0).text())
+}
+
+test "wherever keys are split, with gaps up to half a second, they do what they do whole" (
+  keys: [SlowKey; 4],
+) {
+  run_as_written()
+  whole = outcome_of(keys, is_split: false)
+  expect whole.1.contains("4 × 3") and outcome_of(keys, is_split: true) == whole
 }
 
 // Begins to save a file, as another session would, and goes no further until `time` has passed.

@@ -1,7 +1,10 @@
 # Notes
 
 ## Open questions
-None.
+- **Should a key that's pressed within half a second of Esc count by itself?** Esc and then `C` are the
+  same bytes as Alt-C in two pieces, and a split key has to do its own job or nothing. So such a pair
+  does nothing, and doesn't leave the hints. Taking it as two keys would suit quick typing better, but
+  a split Alt-C would then remove the starting cells.
 
 ## Rules that must always hold
 1. The clues always match my drawing exactly.

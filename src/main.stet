@@ -7,6 +7,7 @@ import screen_io { ScreenIo }
 import terminal
 import extra/term_ui as ui
 import ./drawings { Drawing }
+import ./keyboard { Held, Unfinished, WholeKeys }
 import ./pictures
 import ./storage { Folder }
 import ./view { App }
@@ -65,7 +66,7 @@ WithoutCleanup is ScreenIo {
 // terminal back. Returns the exit code for a drawing that was saved.
 fn run_on_screen(edit app: App, edit complaint: LogLine?) -> u8 {
   (ending, received) = terminal.full_screen(time_to_stop, screen => with ScreenIo = screen.io() {
-    view_ending = with ScreenIo = WithoutCleanup {} {
+    view_ending = with Held = Unfinished(), ScreenIo = WholeKeys {}, ScreenIo = WithoutCleanup {} {
       ui.run(edit app, (edit draft, edit provider) => with ui.View = edit provider {
         view.show(edit draft)
       })

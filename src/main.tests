@@ -309,7 +309,7 @@ test "a key that comes in two pieces leaves the drawing alone" {
   Stdin.after(1s + gap, key[cut..])
   Stdin.after(3s, "u")
   Stdin.after(4s, "q")
-  expect main() == 0 and saved() == "@.#\n..#\n" and has_shown("Nothing to undo.")
+  expect main() == 0 and saved() == "@.#\n..#\n" and is_showing("Nothing to undo.")
 }
 
 test "Esc alone leaves the hints, and a later [ crops" {
@@ -320,6 +320,26 @@ test "Esc alone leaves the hints, and a later [ crops" {
   Stdin.after(1s + each(600ms, 1s), "[")
   Stdin.after(3s, "q")
   expect main() == 0 and saved() == "@.\n..\n"
+}
+
+test "a second Esc, pressed while the first is waited on, still leaves the hints" {
+  run_as_written()
+  put_file("drawing.txt", "@.#\n..#\n")
+  Stdin.after(500ms, "t")
+  for press in 0..each(2, 3) { Stdin.after(1s + 200ms * press, "\x1b") }
+  Stdin.after(3s, "[q")
+  expect main() == 0 and saved() == "@.\n..\n"
+}
+
+test "waiting for the rest of a key holds up neither the keys before it nor their save" {
+  run_as_written()
+  Stdin.after(1s, " \x1b")
+  code = session_beside(:quit, () => {
+    _ = tasks.sleep(1.3s)
+    expect saved() == "#..\n...\n"
+  })
+
+  expect code == 0
 }
 
 const terminal_keys: List<Text> = [
@@ -369,9 +389,7 @@ fn outcome_of(keys: [SlowKey], is_split: Bool) -> (Text, Text) {
 
   Stdin.after(time, "q")
   expect main() == 0
-  var screen = tui.Pane.new(80, 24, 0)
-  _ = screen.push(Stdout.out.cut_bytes("\x1b[?1049l").0)
-  (saved(), screen.frame(0).text())
+  (saved(), screen_text())
 }
 
 test "wherever keys are split, with gaps up to half a second, they do what they do whole" (
@@ -390,7 +408,14 @@ fn freeze_in_save(name: Str, time: Duration) {
   })
 }
 
-fn has_shown(text: Str) -> Bool { Stdout.out.contains(text) }
+// Returns what's on the screen, or what was when the program left it.
+fn screen_text() -> Text {
+  var screen = tui.Pane.new(80, 24, 0)
+  _ = screen.push(Stdout.out.cut_bytes("\x1b[?1049l").0)
+  screen.frame(0).text()
+}
+
+fn is_showing(text: Str) -> Bool { screen_text().contains(text) }
 
 test "beside a frozen save there's a warning, keys work, and the save is tried again" {
   run_as_written()
@@ -399,7 +424,7 @@ test "beside a frozen save there's a warning, keys work, and the save is tried a
   Stdin.after(3s, "j")
   code = session_beside(:quit, () => {
     freeze_in_save("drawing.txt", 3.5s)
-    expect has_shown("Not saved:") and has_shown("Cell 2,1") and saved() == small_drawing
+    expect is_showing("Not saved:") and is_showing("Cell 2,1") and saved() == small_drawing
     _ = tasks.sleep(500ms)
     expect saved() == "#..\n...\n...\n"
   })
@@ -422,9 +447,9 @@ test "whichever files others are frozen in saving, a stroke is kept and leaving 
       start = Clock.monotonic()
       _ = session_beside(leaving, end: 5s, others: () => {
         _ = tasks.sleep(2.9s)
-        expect saved() == stroked or has_shown("Not saved:")
+        expect saved() == stroked or is_showing("Not saved:")
         _ = tasks.sleep(600ms)
-        expect has_shown("Cell 2,1")
+        expect is_showing("Cell 2,1")
       })
 
       expect Clock.monotonic() - start < 10s

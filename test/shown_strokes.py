@@ -10,18 +10,23 @@ import time
 from terminals import Session
 
 
-def check(side, pause, patience):
+def shaded(side):
+    """A picture that's slow to solve, and needs a guess."""
     rng = random.Random(1)
-    rows = [
-        "".join(".#"[rng.random() < 0.6 + 0.25 * x / side] for x in range(side))
+    return "".join(
+        "".join(".#"[rng.random() < 0.6 + 0.25 * x / side] for x in range(side)) + "\n"
         for _ in range(side)
-    ]
+    )
+
+
+def check(side, pause, patience):
+    picture = shaded(side)
     drawing = pathlib.Path(f"shaded-{side}") / "drawing.txt"
     drawing.parent.mkdir()
-    drawing.write_text("\n".join(rows) + "\n")
-    assert rows[0][0] == "#"
-    stroked = "." + drawing.read_text()[1:]
-    new_clue = [str(len(run)) for run in rows[0][1:].split(".") if run]
+    drawing.write_text(picture)
+    assert picture[0] == "#"
+    stroked = "." + picture[1:]
+    new_clue = [str(len(run)) for run in stroked[:side].split(".") if run]
 
     with Session(drawing.parent) as session:
         session.wait_for("Trying 1 of", patience)

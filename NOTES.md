@@ -59,6 +59,8 @@
 - A blank drawing isn't ready.
 - "Nearby" is a cell that deduction leaves open, or one of the eight around it.
 - Resizing moves the right or the bottom edge, and can be undone. Undo doesn't outlast the session.
+- The notice after a crop names only the kinds that went, and a filled starting cell counts as both.
+  Cropping only ordinary empty cells gives no notice.
 - Undo puts the cursor on the stroke that it undoes. Redo puts it back where it was before that undo.
 - Changes are tried outward from where the cursor was after the last stroke, undo or redo. Of two
   that help as much, the closer ranks first. The list can change until the search ends.

@@ -40,6 +40,10 @@ pub fn Drawing.with_starts_added(self, cells: [Cell]) -> Drawing {
   Drawing { picture: @picture, starts }
 }
 
+pub fn Drawing.filled_count(self) -> Int {
+  @picture.rows.sum(row => row.count(is_filled => is_filled))
+}
+
 pub fn Drawing.start_count(self) -> Int { @starts.rows.sum(row => row.count(is_start => is_start)) }
 
 // Crops or pads the drawing at its right and bottom edges.

@@ -3,6 +3,7 @@ import tasks
 import extra/term_ui as ui
 import extra/tui { Event, Frame, Key }
 import ./canvas
+import ./drawings { Drawing }
 import ./grid { Line }
 import ./looks
 import ./puzzles { Puzzle }
@@ -201,9 +202,7 @@ fn drawing_keys(edit app: App) {
       app.shop.drag(keys.direction)
     }
 
-    if ui.is_pressed(:char(keys.edge)) and not app.shop.move_edge(keys.direction) {
-      app.notice = "A side can't grow past {workshop.max_side} cells."
-    }
+    if ui.is_pressed(:char(keys.edge)) { move_edge(edit app, keys.direction) }
   }
 
   if ui.is_pressed(:char('s')) { app.shop.toggle_start() }
@@ -230,6 +229,29 @@ fn drawing_keys(edit app: App) {
       app.notice = "There are no hints, since no line settles a cell."
     }
   }
+}
+
+fn move_edge(edit app: App, direction: Direction) {
+  before = app.shop.puzzle
+  if not app.shop.move_edge(direction) {
+    app.notice = "A side can't grow past {workshop.max_side} cells."
+  } else if crop_notice(before.drawing, app.shop.puzzle.drawing) is some(notice) {
+    app.notice = notice
+  }
+}
+
+// Returns none if only ordinary empty cells have gone.
+fn crop_notice(before: Drawing, after: Drawing) -> Text? {
+  filled = before.filled_count() - after.filled_count()
+  starts = before.start_count() - after.start_count()
+  var kinds = List<Text>()
+  if filled > 0 { kinds.push(filled.with_noun("filled cell", "filled cells")) }
+  if starts > 0 {
+    kinds.push(starts.with_noun("starting cell", "starting cells"))
+  }
+
+  if kinds.is_empty() { return none }
+  "Removed {kinds.join(" and ")}: u brings {if filled + starts == 1 { "it" } else { "them" }} back."
 }
 
 const key_list = """

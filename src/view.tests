@@ -2,7 +2,6 @@ import colors { ColorSupport }
 import io
 import system { FakeDisk }
 import tasks
-import ./drawings { Drawing }
 import ./model
 import ./pictures { Picture }
 import ./puzzles { Puzzle }
@@ -165,6 +164,53 @@ test "brackets resize, and u and r undo and redo" {
   expect app.shop.puzzle.drawing == drawn("##. ...")
   expect screen_after(edit app, "rrr").contains("Nothing to redo.")
   expect not screen_after(edit app, "l").contains("Nothing to redo.")
+}
+
+fn last_line_after(edit app: App, keys: Str) -> Text {
+  copy screen_after(edit app, keys).lines()[23].trim()
+}
+
+test "cropping the cat says what went, and u brings it back" {
+  var app = app_for(samples.cat())
+  expect last_line_after(edit app, "[") == "Removed 4 filled cells: u brings them back."
+  _ = screen_after(edit app, "u")
+  expect app.shop.puzzle.drawing == samples.cat()
+}
+
+test "a filled starting cell that's cropped counts as both kinds" {
+  (rows, key, notice) = each(
+    ("#.@ ..x", "[", "Removed 1 filled cell and 2 starting cells: u brings them back."),
+    ("#.@ ..x", "\{", "Removed 1 starting cell: u brings it back."),
+  )
+
+  var app = app_with(rows)
+  expect last_line_after(edit app, key) == notice
+}
+
+test "cropping only ordinary empty cells gives no notice" {
+  var app = app_with("#.# ...")
+  expect last_line_after(edit app, "") == last_line_after(edit app, "\{")
+}
+
+test "a resize counts just the filled and the starting cells that it removes" (sample: Sample) {
+  var app = app_for(sample.drawing())
+  rows = drawings.to_text(sample.drawing()).lines().map(row => copy row)
+  key = each("[", "\{", "]", "}")
+  gone = if key == "[" and sample.width > 1 {
+    rows.map(row => copy row.last_bytes(1)).join("")
+  } else if key == "\{" and sample.height > 1 {
+    rows[rows.size - 1]
+  } else {
+    ""
+  }
+
+  notice = last_line_after(edit app, key)
+  for (kind, symbols) in [("filled", "#@"), ("starting", "@x")] {
+    count = gone.bytes.count(symbol => symbols.has(symbol))
+    expect if count == 0 { not notice.contains(kind) } else { notice.contains(" {count} {kind}") }
+  }
+
+  expect notice.contains("u brings") == gone.bytes.any(symbol => symbol != '.')
 }
 
 type NearLimit = Int where 298 <= it <= 302

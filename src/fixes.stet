@@ -14,6 +14,26 @@ pub data Fix { cell: Cell, open_count: Int }
 
 pub fn Fix.makes_ready(self) -> Bool { @open_count == 0 }
 
+// Whether a cell is left open, or is one of the eight around one that is.
+spec fn is_nearby(board: Board, cell: Cell) -> Bool {
+  board.has(cell) and any y in cell.y - 1..=cell.y + 1 {
+    any x in cell.x - 1..=cell.x + 1 {
+      board.has(Cell { x, y }) and board.at(Cell { x, y }) is :unknown
+    }
+  }
+}
+
+spec fn helps(puzzle: Puzzle, cell: Cell) -> Bool {
+  Puzzle(puzzle.drawing.with_ink_toggled(cell)).deduction.open_count()
+    < puzzle.deduction.open_count()
+}
+
+pub spec fn no_nearby_change_helps(puzzle: Puzzle) -> Bool {
+  every cell: Cell {
+    if is_nearby(puzzle.deduction.board, cell) { not helps(puzzle, cell) }
+  }
+}
+
 pub type Search {
   pub readonly puzzle: Frozen<Puzzle>,
   // The best comes first. Of two that are as good, the one that was tried first does.

@@ -4,6 +4,7 @@ import system { FakeDisk }
 import extra/term_ui as ui
 import ./drawings { Drawing }
 import ./grid { Cell }
+import ./samples { Sample }
 import ./screens { app_for, app_with, frame_after_search, screen_after, screen_in_time }
 
 with Fs, Disk, FileInfo, FileControl = FakeDisk.new()
@@ -35,4 +36,26 @@ test "n is still looking in a long search, but if it stops S, it says that inste
   expect screen_in_time(edit app, edit session, "S", 0ms).contains("Working")
   expect screen_in_time(edit app, edit session, "n", 50ms).lines()[23].trim()
     == "Stopped, with no starting cells added."
+}
+
+test "whenever n is pressed, what it says is true for as long as it shows" (
+  sample: Sample,
+  choices: [u8; 12],
+) {
+  var app = app_for(sample.drawing()), session = ui.Session.new((80, 24))
+  keys = ["l", "j", " ", " n", "Ln", "sn", "un", "[n", "n", "", ""]
+  for choice in choices {
+    typed = keys[choice % keys.size]
+    screen = screen_in_time(edit app, edit session, typed, if typed == "" { 50ms } else { 0ms })
+    if screen.contains(no_change) {
+      var later = copy app.shop
+      while not later.search.is_done() { later.think() }
+      expect later.search.fixes.is_empty() and not screen.contains("Trying")
+    }
+
+    is_looking = not app.shop.search.is_done() and app.shop.search.fixes.is_empty()
+    if typed.ends_with("n") or screen.contains(still_looking) {
+      expect screen.contains(still_looking) == is_looking
+    }
+  }
 }

@@ -194,6 +194,8 @@ pub fn Workshop.stop_choosing(edit self) {
 
 // Moves to the best suggestion, or from one suggestion to the next. Returns false if there's none.
 pub fn Workshop.visit_next_fix(edit self) -> Bool {
+  claim result or fixes.no_nearby_change_helps(@puzzle)
+
   if @search.fixes.is_empty() { return false }
   next = if @search.fixes.find_where(fix => fix.cell == @cursor) is some(at) { at + 1 } else { 0 }
   @cursor = @search.fixes[next % @search.fixes.size].cell

@@ -28,6 +28,7 @@
 14. An export never replaces my drawing.
 15. A change that I've seen is promptly saved, or I'm warned, at any size and whatever another session
     does.
+16. I'm told that there's no change to suggest only when there's none.
 
 ## Other rules
 - `--width` and `--height` only size a new drawing, and are 15 by default. A saved one keeps its size.
@@ -64,6 +65,9 @@
 - Undo puts the cursor on the stroke that it undoes. Redo puts it back where it was before that undo.
 - Changes are tried outward from where the cursor was after the last stroke, undo or redo. Of two
   that help as much, the closer ranks first. The list can change until the search ends.
+- If the search hasn't ended and has found nothing yet, `n` leaves the cursor alone and says `Still
+  looking for a change to suggest.`, until the search finds one or ends. If that `n` stopped `S`, the
+  notice says that instead. Once the search has ended with nothing, `n` says that there's no change.
 - An empty line's clue is shown as 0. Rows and columns count from 1, at the top left.
 - Cells keep their size, and don't move when a clue changes. Where two column clues would touch, one
   number drops to a lower line: that of the clue that has shown more, or else the right one. Nothing

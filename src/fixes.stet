@@ -49,6 +49,10 @@ pub type Search {
     fix.open_count == Puzzle(@puzzle.drawing.with_ink_toggled(fix.cell)).deduction.open_count()
   }
   claim every fix in @fixes { fix.open_count < @puzzle.deduction.open_count() }
+  // Until there's a suggestion, any nearby change that helps is still to be tried.
+  claim not @fixes.is_empty() or every cell: Cell {
+    if is_nearby(@puzzle.deduction.board, cell) and helps(@puzzle, cell) { @waiting.has(cell) }
+  }
 
 // A suggestion says "ready" just when making the change would mark the puzzle ready.
 pub proof fn ready_fix_makes_it_ready(search: Search, fix: Fix, changed: Puzzle) {
@@ -72,11 +76,15 @@ pub fn Search.new(take puzzle: Frozen<Puzzle>, focus: Cell) -> Search {
 }
 
 fn cells_near_stall(board: Board) -> List<Cell> {
-  claim every cell in result { board.has(cell) }
+  claim every cell: Cell { result.has(cell) == is_nearby(board, cell) }
 
   var cells = List<Cell>()
   for y in 0..board.height {
     for x in 0..board.width {
+      invariant every cell: Cell {
+        cells.has(cell) == (is_nearby(board, cell) and (cell.y < y or (cell.y == y and cell.x < x)))
+      }
+
       if touches_open_cell(board, Cell { x, y }) { cells.push(Cell { x, y }) }
     }
   }
@@ -85,6 +93,8 @@ fn cells_near_stall(board: Board) -> List<Cell> {
 }
 
 fn touches_open_cell(board: Board, cell: Cell) -> Bool {
+  claim if board.has(cell) { result == is_nearby(board, cell) }
+
   for y in cell.y - 1..=cell.y + 1 {
     for x in cell.x - 1..=cell.x + 1 {
       if board.has(Cell { x, y }) and board.at(Cell { x, y }) is :unknown { return true }
@@ -95,6 +105,8 @@ fn touches_open_cell(board: Board, cell: Cell) -> Bool {
 }
 
 pub fn Search.is_done(self) -> Bool { @waiting.is_empty() }
+
+pub fn Search.is_looking_for_first(self) -> Bool { @fixes.is_empty() and not @is_done() }
 
 // Tries this many more cells, or as many as are left.
 pub fn Search.advance(edit self, tries: Int) {

@@ -59,3 +59,10 @@ test "whenever n is pressed, what it says is true for as long as it shows" (
     }
   }
 }
+
+test "the notice goes when a search ends with nothing, and then n gives the old words" {
+  var app = app_with("#..#.. .#..#. ..#..# #..#.. .#..#. ..#..#")
+  expect screen_after(edit app, "n").contains(still_looking)
+  expect not frame_after_search(edit app).text().contains(still_looking)
+  expect screen_after(edit app, "n").contains(no_change)
+}

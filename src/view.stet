@@ -18,6 +18,9 @@ const save_interval = 250ms
 // Up to this size, a solve takes some 30 ms at worst, so a save can wait for its timer.
 const max_quick_side = 100
 
+const stopped_notice = "Stopped, with no starting cells added."
+const looking_notice = "Still looking for a change to suggest."
+
 pub data App {
   shop: Workshop,
   folder: Folder,
@@ -51,7 +54,7 @@ pub fn show(edit app: App) {
     app.notice.clear()  // A notice stays until the next key.
     if app.shop.chooser is not none and not is_move(event) {
       app.shop.stop_choosing()
-      app.notice = "Stopped, with no starting cells added."
+      app.notice = stopped_notice
     }
 
     false
@@ -90,6 +93,9 @@ fn work_between_keys(edit app: App) {
     if ui.every("choose", search_pause) { choose(edit app) }
   } else if not app.shop.search.is_done() and ui.every("search", search_pause) {
     app.shop.think()
+    if app.notice == looking_notice and not app.shop.search.is_looking_for_first() {
+      app.notice.clear()
+    }
   }
 }
 
@@ -211,10 +217,7 @@ fn drawing_keys(edit app: App) {
     app.notice = "There are no starting cells to remove."
   }
 
-  if ui.is_pressed(:char('n'), help: "next fix") and not app.shop.visit_next_fix() {
-    app.notice = "There's no change to suggest."
-  }
-
+  if ui.is_pressed(:char('n'), help: "next fix") { visit_next_fix(edit app) }
   if ui.is_pressed(:char('u'), help: "undo") and not app.shop.undo() {
     app.notice = "Nothing to undo."
   }
@@ -228,6 +231,14 @@ fn drawing_keys(edit app: App) {
     } else {
       app.notice = "There are no hints, since no line settles a cell."
     }
+  }
+}
+
+fn visit_next_fix(edit app: App) {
+  match app.shop.visit_next_fix() {
+    :moved => {}
+    :still_looking => if app.notice != stopped_notice { app.notice = looking_notice }
+    :none_helps => app.notice = "There's no change to suggest."
   }
 }
 

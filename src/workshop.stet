@@ -192,14 +192,19 @@ pub fn Workshop.stop_choosing(edit self) {
   @chooser = none
 }
 
-// Moves to the best suggestion, or from one suggestion to the next. Returns false if there's none.
-pub fn Workshop.visit_next_fix(edit self) -> Bool {
-  claim result or fixes.no_nearby_change_helps(@puzzle)
+pub type Visit = moved | still_looking | none_helps
 
-  if @search.fixes.is_empty() { return false }
+// Moves to the best suggestion, or from one suggestion to the next.
+pub fn Workshop.visit_next_fix(edit self) -> Visit {
+  claim if result is :none_helps { fixes.no_nearby_change_helps(@puzzle) }
+  claim (result is :moved) == not @search.fixes.is_empty()
+  claim result is :moved or self == old self
+
+  if @search.is_looking_for_first() { return :still_looking }
+  if @search.fixes.is_empty() { return :none_helps }
   next = if @search.fixes.find_where(fix => fix.cell == @cursor) is some(at) { at + 1 } else { 0 }
   @cursor = @search.fixes[next % @search.fixes.size].cell
-  true
+  :moved
 }
 
 fn Workshop.current_version(self) -> Version {

@@ -49,11 +49,11 @@ test "a new stroke leaves nothing to redo" {
 
 test "the suggestions are visited in turn, and a stroke drops them" {
   var shop = Workshop(drawn("#. .#"))
-  expect not shop.visit_next_fix()
+  expect shop.visit_next_fix() is :still_looking
   shop.think()
   var visited = Set<Cell>()
   for _ in 0..4 {
-    expect shop.visit_next_fix()
+    expect shop.visit_next_fix() is :moved
     visited.add(shop.cursor)
   }
 
@@ -65,7 +65,7 @@ test "the suggestions are visited best first, and then from the top again" {
   var shop = Workshop(drawn(".#. ..#"))
   shop.think()
   for rank in [0, 1, 2, 3, 4, 0] {
-    expect shop.visit_next_fix() and shop.cursor == shop.search.fixes[rank].cell
+    expect shop.visit_next_fix() is :moved and shop.cursor == shop.search.fixes[rank].cell
   }
 }
 

@@ -46,9 +46,9 @@
 - If the drawing can't be saved, a warning stays on the screen until a save works, even after an
   undo. If it still can't at the end, it's rescued and printed, and the exit code is 1, or that of
   the signal. The last line names the rescue file, or says that none could be written.
-- Another session that's stuck in a save makes mine fail, so I'm warned within two seconds, keys go on
-  working, and the save is tried again. A rescue passes over a name that such a session is writing.
-  Up to 300 by 300, every way of leaving ends within five seconds.
+- Another session that's stuck in a save makes mine fail, so I'm warned within two seconds of seeing my
+  stroke, keys go on working, and the save is tried again. A rescue passes over a name that such a
+  session is writing. Up to 300 by 300, every way of leaving ends within five seconds.
 - A session whose last save works, or that only looked, writes no rescue file.
 - `e` replaces `puzzle.txt`, and `E` replaces `puzzle.non`, while I draw or in the hints. Nothing else
   changes either file. A notice says where it went and how it's marked. If it can't be written, the

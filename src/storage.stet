@@ -95,6 +95,7 @@ pub fn Folder.save(edit self, drawing: Drawing) {
 // a slow disk's syncs. This limits just the wait.
 fn replace_if_unchanged(seen: Snapshot, file: Path, contents: [u8]) {
   claim if succeeds { io.update returned _ }
+  claim before replacement(compared, _, written) { compared == seen and written == contents }
   claim never uses files except [io.update]
 
   io.update(

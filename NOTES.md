@@ -1,34 +1,24 @@
 # Notes
 
-## Open questions
-- **Should a key that's pressed within half a second of Esc count by itself?** Esc and then `C` are the
-  same bytes as Alt-C in two pieces, and a split key has to do its own job or nothing. So such a pair
-  does nothing, and doesn't leave the hints. Taking it as two keys would suit quick typing better, but
-  a split Alt-C would then remove the starting cells.
-
 ## Rules that must always hold
-1. The clues always match my drawing exactly.
-2. My puzzle is marked ready only when line-by-line deduction settles every cell from just what my
+1. The clues always match my drawing exactly. In `puzzle.non`, that's my drawing when I pressed `E`.
+2. Every clue number on the screen stands apart, and is the length of a run in its own line, or 0
+   for an empty one. This is about the screen under the list of keys, which may cover part of a clue.
+3. My puzzle is marked ready only when line-by-line deduction settles every cell from just what my
    testers are sent, so they can only arrive at my picture. That's the clues and the starting cells,
    but in `puzzle.non` it's the clues alone.
-3. Each hint follows from its line's clue, the starting cells and the hints before it.
-4. I'm never told that a cell needs a guess when some line would settle it.
-5. A suggested change does just what it says.
-6. I never lose my drawing: every stroke can be undone, and is saved or I'm told that it wasn't.
-7. When I leave a drawing of up to 300 by 300 that I've changed, it's in `drawing.txt` or a rescue
-   file, so long as the folder can be written.
-8. Neither a save nor a rescue overwrites anyone else's work.
-9. Every clue number on the screen stands apart, and is the length of a run in its own line, or 0
-   for an empty one. This is about the screen under the list of keys, which may cover part of a clue.
-10. Starting cells always agree with my drawing, and go with it through every undo, redo, save and
-    rescue.
-11. When `S` finishes, the puzzle is ready, my picture is unchanged, and no cell that it added is spare.
-12. The clues in `puzzle.non` are exactly those of my drawing when I pressed `E`.
-13. `E` never changes my drawing, my steps to undo and redo, or `puzzle.txt`.
-14. An export never replaces my drawing.
-15. A change that I've seen is promptly saved, or I'm warned, at any size and whatever another session
-    does.
-16. I'm told that there's no change to suggest only when there's none.
+4. Each hint follows from its line's clue, the starting cells and the hints before it.
+5. I'm never told that a cell needs a guess when some line would settle it.
+6. A suggested change does just what it says, and I'm told that there's none only when there's none.
+7. Starting cells always agree with my drawing, and go with it through every undo, redo, save and
+   rescue.
+8. When `S` finishes, the puzzle is ready, my picture is unchanged, and no cell that it added is spare.
+9. I never lose my drawing. Every stroke can be undone. A change that I've seen is promptly saved, or
+   I'm warned, at any size and whatever another session does. When I leave a changed drawing of up to
+   300 by 300, it's in `drawing.txt` or a rescue file, so long as the folder can be written.
+10. Neither a save nor a rescue overwrites anyone else's work.
+11. An export never changes my drawing, and `E` also leaves `puzzle.txt` and my steps to undo and redo
+    alone.
 
 ## Other rules
 - `--width` and `--height` only size a new drawing, and are 15 by default. A saved one keeps its size.
@@ -92,3 +82,4 @@
   them and explains their look, in the hints too. At 80 by 24 the cat's sidebar shows everything.
 - If there are starting cells, the line just under the grid of `puzzle.txt` explains them, and the words
   above the hints mention them. If there are none, no file says anything of them.
+- Esc and a letter within half a second are one Alt key, which does nothing.

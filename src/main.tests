@@ -6,6 +6,7 @@ import system { FakeDisk, FakeEnv, FakeLog, FakeStdin, FakeStdout }
 import tasks
 import unix { FakeTerminal, SignalKind }
 import extra/tui
+import ./folders { file_text, folder_contents, put_file, saved }
 
 with Env = FakeEnv { vars: Map(), arguments: ["cat", "--width", "3", "--height", "2"] },
   Fs, Disk, FileInfo, FileControl = FakeDisk.new(),
@@ -14,8 +15,6 @@ with Env = FakeEnv { vars: Map(), arguments: ["cat", "--width", "3", "--height",
   Stdin = FakeStdin { input: [], stays_open: true },
   Stdout, Console = FakeStdout.new(),
   Terminal = FakeTerminal.new()
-
-fn saved() -> Text { io.read_text("cat/drawing.txt") }
 
 test "q quits, and the terminal is put back" {
   // If the q were lost, the program would rightly keep running.
@@ -58,8 +57,7 @@ test "it says so if there's no terminal" {
 
 test "a drawing carries on where it was left, at its own size" {
   run_as_written()
-  io.make_folders("cat")
-  io.save("cat/drawing.txt", ".#\n")
+  put_file("drawing.txt", ".#\n")
   Stdin.after(1s, " q")
   expect main() == 0 and saved() == "##\n"
 }
@@ -73,8 +71,7 @@ test "a new drawing is 15 by 15 by default" {
 
 test "a file that isn't a drawing is left alone" {
   run_as_written()
-  io.make_folders("cat")
-  io.save("cat/drawing.txt", "shopping list")
+  put_file("drawing.txt", "shopping list")
   expect main() == 1 and saved() == "shopping list"
   expect Log.lines.any(line => line.contains("line 1 has something other than # and ."))
 }
@@ -87,7 +84,7 @@ test "on a full disk there's a warning, and then the drawing is printed but not 
   Stdin.after(2s, "q")
   expect main() == 1 and folder_contents() == ["drawing.txt .../.../..."]
   expect Stdout.out.contains("Not saved") and Stdout.out.ends_with("#..\n...\n...\n")
-  expect last_line().contains("no rescue file could be written")
+  expect last_logged().contains("no rescue file could be written")
 }
 
 // What another program can do to drawing.txt.
@@ -119,17 +116,6 @@ test "a drawing whose file is removed after the last stroke is saved again" {
 
 const small_drawing = "...\n...\n...\n"
 
-fn put_file(name: Str, text: Str) {
-  io.make_folders("cat")
-  io.save("cat/{name}", text)
-}
-
-// Returns each file in the puzzle's folder, as in "drawing.txt #../...".
-fn folder_contents() -> List<Text> {
-  if not io.exists("cat") { return [] }
-  io.list_names("cat").map(name => "{name} {io.read_text("cat/{name}").lines().join("/")}")
-}
-
 test "a drawing whose file was replaced is rescued when the terminal closes" {
   run_as_written()
   put_file("drawing.txt", small_drawing)
@@ -155,7 +141,7 @@ test "a rescue takes the lowest free number, and the last line names it" {
     "rescued-3.txt third",
   ]
   expect code == 1 and Stdout.out.ends_with("##.\n...\n...\n")
-  expect last_line().ends_with("rescued-2.txt")
+  expect last_logged().ends_with("rescued-2.txt")
 }
 
 test "starting cells are rescued and printed with the drawing" {
@@ -185,7 +171,7 @@ test "a drawing.txt that's a link is refused, wherever it leads, and nothing is 
   file_details.make_symlink(target, "cat/drawing.txt")
   changes_before = Fs.changes_tried
   Stdin.after(1s, "eE q")
-  expect main() == 1 and last_line().contains("drawing.txt is a link")
+  expect main() == 1 and last_logged().contains("drawing.txt is a link")
   expect Fs.changes_tried == changes_before
 }
 
@@ -252,7 +238,7 @@ fn session_beside<E>(leaving: Leaving, others: concurrent fn() fails E, end: Dur
   code
 }
 
-fn last_line() -> Text { Log.lines.last() else "" }
+fn last_logged() -> Text { Log.lines.last() else "" }
 
 test "however the session ends, it stops S with nothing added" (leaving: Leaving) {
   run_as_written()
@@ -293,7 +279,7 @@ test "whatever touches the file, and however the session ends, what was drawn is
   } else if is_replaced {
     expect folder_contents() == ["drawing.txt ##/##", "rescued-1.txt {drawing}"]
     expect code == 1 and Stdout.out.ends_with("{drawing.replace("/", "\n")}\n")
-    expect last_line().contains("rescued-1.txt")
+    expect last_logged().contains("rescued-1.txt")
   } else {
     expect folder_contents() == ["drawing.txt {drawing}"]
     expect code == leaving.code and Log.lines.is_empty()
@@ -455,7 +441,7 @@ test "whichever files others are frozen in saving, a stroke is kept and leaving 
       expect Clock.monotonic() - start < 10s
       first_free = is_frozen[1..3].find(false) else 2
       kept_as = if is_frozen[0] { "rescued-{first_free + 1}.txt" } else { "drawing.txt" }
-      expect io.read_text("cat/{kept_as}") == stroked
+      expect file_text(kept_as) == stroked
     },
     () => tasks.each_index(5, f: at => if is_frozen[at] { freeze_in_save(names[at], 1m) }),
   )
@@ -480,7 +466,7 @@ test "a mistyped size is refused, even for a saved drawing" {
   (option, size) = each(("--width", "301"), ("--height", "99999999"))
   Env.arguments = ["cat", option, size]
   Stdin.after(1s, " q")
-  expect main() == 2 and last_line().contains("300") and saved() == small_drawing
+  expect main() == 2 and last_logged().contains("300") and saved() == small_drawing
 }
 
 test "a size from 1 to 300 is used, and any other is refused with the limit" (number: i128) {
@@ -493,7 +479,7 @@ test "a size from 1 to 300 is used, and any other is refused with the limit" (nu
     expect main() == 0
     expect size == if option == "--width" { saved().lines()[0].size } else { saved().lines().size }
   } else {
-    expect main() == 2 and last_line().contains("300") and not io.exists("cat")
+    expect main() == 2 and last_logged().contains("300") and not io.exists("cat")
   }
 }
 

@@ -3,118 +3,115 @@ import file_details
 import io
 import system { FakeDisk }
 import extra/term_ui as ui
+import ./folders { file_text, file_text_if_any, put_file, saved }
 import ./non_file
 import ./puzzles { Puzzle }
 import ./samples { Sample, drawn }
-import ./screens { app_for, app_with, frame_after_search, screen_after, screen_in_time }
-import ./view { App }
+import ./screens {
+  app_for, app_with, frame_after_search, last_line_after, screen_after, screen_in_time,
+}
 
 with Fs, Disk, FileInfo, FileControl = FakeDisk.new()
 
 const exported = "Exported to puzzle.non in the puzzle's folder"
 
-fn notice_after(edit app: App, keys: Str) -> Text {
-  copy screen_after(edit app, keys).lines()[23].trim()
-}
-
-// Returns puzzle.non, with a / after each line.
-fn sent() -> Text { io.read_text("cat/puzzle.non").replace("\n", "/") }
-
-fn sent_lines() -> List<Text> { sent().split('/').map(line => copy line) }
-
 test "E writes just puzzle.non, and says so" {
   var app = app_with("#.# ...")
-  expect notice_after(edit app, "E") == "{exported}, marked READY."
-  expect sent() == `title "READY"/width 3/height 2//rows/1,1/0//columns/1/0/1/`
+  expect last_line_after(edit app, "E") == "{exported}, marked READY."
+  expect file_text("puzzle.non")
+    == "title \"READY\"\nwidth 3\nheight 2\n\nrows\n1,1\n0\n\ncolumns\n1\n0\n1\n"
   expect io.list_names("cat") == ["puzzle.non"]
 }
 
 test "another E replaces the file" {
   var app = app_with("#. .#")
-  expect notice_after(edit app, "E") == "{exported}, marked NOT READY."
-  expect sent() == `title "NOT READY"/width 2/height 2//rows/1/1//columns/1/1/`
-  expect notice_after(edit app, "LE") == "{exported}, marked READY."
-  expect sent() == `title "READY"/width 2/height 2//rows/2/1//columns/1/2/`
+  expect last_line_after(edit app, "E") == "{exported}, marked NOT READY."
+  expect file_text("puzzle.non")
+    == "title \"NOT READY\"\nwidth 2\nheight 2\n\nrows\n1\n1\n\ncolumns\n1\n1\n"
+  expect last_line_after(edit app, "LE") == "{exported}, marked READY."
+  expect file_text("puzzle.non")
+    == "title \"READY\"\nwidth 2\nheight 2\n\nrows\n2\n1\n\ncolumns\n1\n2\n"
 }
 
 test "the cat is NOT READY until its best suggestion is taken" {
   var app = app_for(samples.cat())
   _ = screen_after(edit app, "E")
-  lines = sent_lines()
-  expect sent().count("/") == 37 and lines[0] == `title "NOT READY"`
+  text = file_text("puzzle.non")
+  lines = text.lines()
+  expect text.count("\n") == 37 and lines[0] == `title "NOT READY"`
   expect lines[4] == "rows" and lines[4 + 2] == "2,2,1"
   expect lines[21] == "columns" and lines[21 + 7] == "2,2,5,1"
 
   _ = frame_after_search(edit app)
   _ = screen_after(edit app, "n E")
-  expect sent_lines()[0] == `title "READY"`
+  expect file_text("puzzle.non").lines()[0] == `title "READY"`
 }
 
 test "E works in the hints, and each export leaves the other alone" {
   var app = app_with("#.# ...")
   expect screen_after(edit app, "el tE").contains("HINT 1 OF")
-  expect sent_lines()[5] == "3" and io.read_text("cat/puzzle.txt").contains("\n1 1 |")
+  expect file_text("puzzle.non").lines()[5] == "3" and file_text("puzzle.txt").contains("\n1 1 |")
 
-  earlier = sent()
+  earlier = file_text("puzzle.non")
   _ = screen_after(edit app, "tue")
-  expect sent() == earlier
+  expect file_text("puzzle.non") == earlier
 
   _ = screen_after(edit app, "Er")
-  expect sent_lines()[5] == "1,1" and app.shop.puzzle.drawing == drawn("### ...")
+  expect file_text("puzzle.non").lines()[5] == "1,1" and app.shop.puzzle.drawing == drawn("### ...")
 }
 
 test "a picture of 300 by 1 has 300 columns" {
   var app = app_with("#".repeat(300))
   _ = screen_after(edit app, "E")
-  expect sent() == `title "READY"/width 300/height 1//rows/300//columns/` + "1/".repeat(300)
+  expect file_text("puzzle.non")
+    == "title \"READY\"\nwidth 300\nheight 1\n\nrows\n300\n\ncolumns\n" + "1\n".repeat(300)
 }
 
 test "the mark is for the clues alone, and the notice says so if there are starting cells" {
   (rows, mark) = each(("@. .#", "NOT READY"), ("@# .#", "READY"))
   var app = app_with(rows)
-  expect notice_after(edit app, "E") == "{exported}, marked {mark} (clues only)."
-  expect sent_lines()[0] == "title \"{mark}\""
-  expect notice_after(edit app, "e")
+  expect last_line_after(edit app, "E") == "{exported}, marked {mark} (clues only)."
+  expect file_text("puzzle.non").lines()[0] == "title \"{mark}\""
+  expect last_line_after(edit app, "e")
     == "Exported to puzzle.txt in the puzzle's folder, marked READY."
 }
 
 test "a folder named puzzle.non is left alone, and the next stroke is saved" {
   var app = app_with("#.# ..."), session = ui.Session.new((80, 24))
   io.make_folders("cat/puzzle.non")
-  notice = notice_after(edit app, "E")
+  notice = last_line_after(edit app, "E")
   expect notice.starts_with("Not exported:") and notice.contains("folder")
   expect io.list_names("cat/puzzle.non").is_empty()
   _ = screen_in_time(edit app, edit session, " ", 250ms)
-  expect io.read_text("cat/drawing.txt") == "..#\n...\n"
+  expect saved() == "..#\n...\n"
 }
 
 test "a full disk leaves the earlier file whole" {
   var app = app_with("#.# ...")
   _ = screen_after(edit app, "E")
-  earlier = sent()
+  earlier = file_text("puzzle.non")
   Fs.free_bytes = 0
   expect screen_after(edit app, " E").contains("Not exported:")
-  expect sent() == earlier
+  expect file_text("puzzle.non") == earlier
 }
 
 test "a link named puzzle.non doesn't let E change another file" {
   var app = app_with("#.# ...")
   _ = screen_after(edit app, "e")
-  io.save("cat/drawing.txt", "#.#\n...\n")
-  before = (file("drawing.txt"), file("puzzle.txt"))
+  put_file("drawing.txt", "#.#\n...\n")
+  before = (file_text_if_any("drawing.txt"), file_text_if_any("puzzle.txt"))
   file_details.make_symlink(each("drawing.txt", "puzzle.txt"), "cat/puzzle.non")
   expect screen_after(edit app, "E").contains("Not exported:")
-  expect (file("drawing.txt"), file("puzzle.txt")) == before
+  expect (file_text_if_any("drawing.txt"), file_text_if_any("puzzle.txt")) == before
 }
 
 test "nothing is exported once drawing.txt has become a link" {
-  io.make_folders("cat")
-  io.save("cat/drawing.txt", "#.#\n...\n")
+  put_file("drawing.txt", "#.#\n...\n")
   var app = app_with(".")
   io.rename("cat/drawing.txt", "cat/puzzle.non")
   file_details.make_symlink("puzzle.non", "cat/drawing.txt")
-  expect notice_after(edit app, each("E", "e")).starts_with("Not exported:")
-  expect file("puzzle.non") == "#.#\n...\n" and file("puzzle.txt") is none
+  expect last_line_after(edit app, each("E", "e")).starts_with("Not exported:")
+  expect file_text_if_any("puzzle.non") == "#.#\n...\n" and file_text_if_any("puzzle.txt") is none
 }
 
 table FileName | text: Str {
@@ -146,16 +143,11 @@ fn relink(step: Relinking) {
 test "however the folder's files are linked, no export changes what drawing.txt holds" (
   steps: [Relinking; 6],
 ) {
-  io.make_folders("cat")
-  io.save("cat/drawing.txt", "#.#\n...\n")
+  put_file("drawing.txt", "#.#\n...\n")
   var app = app_with(".")
   for step in steps { relink(step) }
   _ = screen_after(edit app, "eE")
-  expect io.read_text("cat/drawing.txt") == "#.#\n...\n"
-}
-
-fn file(name: Str) -> Text? {
-  if io.exists("cat/{name}") { io.read_text("cat/{name}") } else { none }
+  expect saved() == "#.#\n...\n"
 }
 
 test "among any keys, only E writes puzzle.non, and it changes nothing else" (
@@ -167,15 +159,15 @@ test "among any keys, only E writes puzzle.non, and it changes nothing else" (
   for choice in choices {
     key = keys[choice % keys.size]
     before = copy app
-    (sheet, earlier) = (file("puzzle.txt"), file("puzzle.non"))
+    (sheet, earlier) = (file_text_if_any("puzzle.txt"), file_text_if_any("puzzle.non"))
     _ = screen_after(edit app, "{key}")
     if key == 'E' {
       expect app.shop == before.shop and app.shown_hint == before.shown_hint
-      expect file("puzzle.txt") == sheet
-      expect file("puzzle.non")
+      expect file_text_if_any("puzzle.txt") == sheet
+      expect file_text_if_any("puzzle.non")
         == non_file.to_text(Puzzle(before.shop.puzzle.drawing).without_starts())
     } else {
-      expect file("puzzle.non") == earlier
+      expect file_text_if_any("puzzle.non") == earlier
     }
   }
 }

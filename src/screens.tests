@@ -17,18 +17,26 @@ pub fn app_for(fresh: Drawing) -> App {
 
 pub fn app_with(rows: Str) -> App { app_for(drawn(rows)) }
 
+pub fn render(edit app: App, edit session: ui.Session) -> Frame {
+  session.render((edit provider) => with ui.View = edit provider { show(edit app) })
+}
+
 pub fn frame_after(edit app: App, keys: Str) -> Frame {
   var session = ui.Session.new((80, 24))
   session.send_keys(keys)
-  session.render((edit provider) => with ui.View = edit provider { show(edit app) })
+  render(edit app, edit session)
 }
 
 pub fn screen_after(edit app: App, keys: Str) -> Text { frame_after(edit app, keys).text() }
 
+pub fn last_line_after(edit app: App, keys: Str) -> Text {
+  copy screen_after(edit app, keys).lines()[23].trim()
+}
+
 pub fn frame_after_search(edit app: App) -> Frame {
   var session = ui.Session.new((80, 24))
   loop {
-    frame = session.render((edit provider) => with ui.View = edit provider { show(edit app) })
+    frame = render(edit app, edit session)
     session.advance(session.next_timeout() else return frame)
   }
 }
@@ -36,13 +44,19 @@ pub fn frame_after_search(edit app: App) -> Frame {
 // Types the keys, and then lets some time go by.
 pub fn screen_in_time(edit app: App, edit session: ui.Session, keys: Str, time: Duration) -> Text {
   session.send_keys(keys)
-  var frame = session.render((edit provider) => with ui.View = edit provider { show(edit app) })
+  var frame = render(edit app, edit session)
   for _ in 0..time.ms() by 50 {
     session.advance(50ms)
-    frame = session.render((edit provider) => with ui.View = edit provider { show(edit app) })
+    frame = render(edit app, edit session)
   }
 
   frame.text()
+}
+
+// Types the keys, and waits for as long as their save may take.
+pub fn type_and_wait(edit app: App, keys: Str) {
+  var session = ui.Session.new((80, 24))
+  _ = screen_in_time(edit app, edit session, keys, 250ms)
 }
 
 // Returns how each cell is painted. The picture has to be under 10 tall, and all in view.

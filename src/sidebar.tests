@@ -117,9 +117,7 @@ test "it says so if no single change helps" {
 
 fn lines_on_screen(edit app: App, rows: Int, columns: Int = 80) -> List<Text> {
   var session = ui.Session.new((columns, rows))
-  screens.sidebar_lines(session.render((edit provider) => with ui.View = edit provider {
-    view.show(edit app)
-  }))
+  screens.sidebar_lines(screens.render(edit app, edit session))
 }
 
 test "a clue that's cut short doesn't lose a digit" {

@@ -1,40 +1,30 @@
 // What the setter sees and sends as she works with starting cells.
-import io
 import system { FakeDisk }
 import extra/term_ui as ui
 import ./drawings { Drawing }
+import ./folders { file_text, saved }
 import ./grid
 import ./samples { drawn }
 import ./screens { app_for, app_with, frame_after, frame_after_search, screen_after }
-import ./screens { screen_in_time, sidebar_lines, sidebar_of }
+import ./screens { last_line_after, screen_in_time, sidebar_lines, sidebar_of, type_and_wait }
 import ./storage
 import ./view { App }
 
 with Fs, Disk, FileInfo, FileControl = FakeDisk.new()
 
-// Types the keys, waits for the save, and returns drawing.txt as in "@./.#".
-fn saved_after(edit app: App, keys: Str) -> Text {
-  var session = ui.Session.new((80, 24))
-  _ = screen_in_time(edit app, edit session, keys, 250ms)
-  io.read_text("cat/drawing.txt").lines().join("/")
-}
-
 fn verdict_after(edit app: App, keys: Str) -> Text { sidebar_of(frame_after(edit app, keys))[0] }
-
-fn last_line_after(edit app: App, keys: Str) -> Text {
-  copy screen_after(edit app, keys).lines()[23].trim()
-}
 
 test "s makes a starting cell, which the hints build on and testers are sent" {
   var app = app_with("#. .#")
   expect verdict_after(edit app, "") == "NEEDS A GUESS 4 cells left open"
-  expect saved_after(edit app, "s") == "@./.#"
+  type_and_wait(edit app, "s")
+  expect saved() == "@.\n.#\n"
   lines = sidebar_lines(frame_after(edit app, "e"))
   for line in ["READY", "3 hints, 1 round", "1 starting cell", "Cell 1,1: at start"] {
     expect lines.has(line)
   }
 
-  sheet = io.read_text("cat/puzzle.txt").lines().map(line => copy line)
+  sheet = file_text("puzzle.txt").lines().map(line => copy line)
   expect sheet[5..8] == ["1 | # _", "1 | _ _", "Starting cells: # is filled, x is empty."]
   expect sheet[13..] == [
     "1. Row 1 (1): cross out column 2.",
@@ -42,20 +32,22 @@ test "s makes a starting cell, which the hints build on and testers are sent" {
     "3. Column 2 (1): fill row 2.",
   ]
 
-  expect saved_after(edit app, "s") == "#./.#"
+  type_and_wait(edit app, "s")
+  expect saved() == "#.\n.#\n"
   expect not screen_after(edit app, "").contains("starting")
 }
 
 test "each change to the starting cells is saved, and is one undo step" {
   var app = app_with("#. .#")
-  for (keys, saved) in [
-    ("s ", "x./.#"),
-    ("u", "@./.#"),
-    ("L", "@#/.#"),
-    ("C", "##/.#"),
-    ("uuu", "#./.#"),
+  for (keys, text) in [
+    ("s ", "x.\n.#\n"),
+    ("u", "@.\n.#\n"),
+    ("L", "@#\n.#\n"),
+    ("C", "##\n.#\n"),
+    ("uuu", "#.\n.#\n"),
   ] {
-    expect saved_after(edit app, keys) == saved
+    type_and_wait(edit app, keys)
+    expect saved() == text
   }
 
   expect verdict_after(edit app, "") == "NEEDS A GUESS 4 cells left open"
@@ -64,7 +56,8 @@ test "each change to the starting cells is saved, and is one undo step" {
 test "C with nothing to remove only gives a notice" {
   var app = app_with("#. .#")
   expect last_line_after(edit app, "suC") == "There are no starting cells to remove."
-  expect saved_after(edit app, "r") == "@./.#"
+  type_and_wait(edit app, "r")
+  expect saved() == "@.\n.#\n"
   expect last_line_after(edit app, "uu") == "Nothing to undo."
 }
 
@@ -94,7 +87,8 @@ test "S gives the cat one starting cell, in one undo step" {
   var app = app_for(samples.cat())
   expect last_line_after(edit app, "j{"l".repeat(13)}suS") == "Added 1 starting cell."
   expect verdict_after(edit app, "").starts_with("READY")
-  rows = saved_after(edit app, "").split('/').map(row => copy row)
+  type_and_wait(edit app, "")
+  rows = saved().lines().map(row => copy row)
   expect rows[1][10] == '@' or rows[2][11] == '@'
   expect drawn(rows.join(" ").replace("@", "#")) == samples.cat()
 
@@ -106,10 +100,13 @@ test "S keeps a starting cell that's spare, and adds none that is" {
   var app = app_with("#..x .#.. ..#.")
   expect verdict_after(edit app, "") == "NEEDS A GUESS 9 cells left open"
   expect last_line_after(edit app, "S") == "Added 2 starting cells."
-  expect saved_after(edit app, "") == "@..x/.@../..#."
+  type_and_wait(edit app, "")
+  expect saved() == "@..x\n.@..\n..#.\n"
   expect verdict_after(edit app, "").starts_with("READY")
-  expect saved_after(edit app, "u") == "#..x/.#../..#."
-  expect saved_after(edit app, "r") == "@..x/.@../..#."
+  type_and_wait(edit app, "u")
+  expect saved() == "#..x\n.#..\n..#.\n"
+  type_and_wait(edit app, "r")
+  expect saved() == "@..x\n.@..\n..#.\n"
   expect verdict_after(edit app, each("s", "jls")).starts_with("NEEDS A GUESS")
 }
 
@@ -182,5 +179,5 @@ test "any other key stops S with nothing added, and then does its usual job" {
 test "a stroke is saved on time while S is working" {
   var app = app_for(diagonal(80)), session = ui.Session.new((80, 24))
   expect screen_in_time(edit app, edit session, "l S", 250ms).contains("Working")
-  expect io.read_text("cat/drawing.txt").starts_with("##.")
+  expect saved().starts_with("##.")
 }

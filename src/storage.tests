@@ -2,6 +2,7 @@ import file_details
 import sim
 import system { FakeDisk }
 import tasks
+import ./folders { file_text, put_file, saved }
 import ./samples { Sample, drawn }
 
 with Fs, Disk, FileInfo, FileControl = FakeDisk.new()
@@ -20,7 +21,7 @@ test "starting cells are saved and rescued with their picture" (sample: Sample) 
   folder.save(Drawing(sample.picture()))
   folder.save(sample.drawing())
   expect on_disk() == sample.drawing()
-  expect drawings.parse(io.read_text("cat/{folder.rescue(sample.drawing())}")) == sample.drawing()
+  expect drawings.parse(file_text(folder.rescue(sample.drawing()))) == sample.drawing()
 }
 
 test "nothing is written until something is drawn" {
@@ -34,12 +35,12 @@ test "another program's change is left alone, even if it's a drawing that was sa
   folder.save(drawn("#."))
   folder.save(drawn("##"))
   theirs = each("#.\n", "shopping list", "")
-  io.save("cat/drawing.txt", theirs)
+  put_file("drawing.txt", theirs)
   expect folder.save(drawn(".#")) fails :changed_elsewhere
 
   // The last drawing that was saved is no longer there either.
   expect folder.save(drawn("##")) fails :changed_elsewhere
-  expect io.read_text("cat/drawing.txt") == theirs
+  expect saved() == theirs
 }
 
 test "of two sessions that save at once, one wins and the other is told" {
@@ -88,7 +89,7 @@ test "a rescue file opens as the same drawing, once it's called drawing.txt" {
 test "a name isn't free if a folder, a link to nothing or a file that's off limits has it" {
   io.make_folders("cat/rescued-1.txt")
   file_details.make_symlink("nothing.txt", "cat/rescued-2.txt")
-  io.save("cat/rescued-3.txt", "#")
+  put_file("rescued-3.txt", "#")
   file_details.chmod("cat/rescued-3.txt", 0)
   expect opened().rescue(drawn("#.")) == "rescued-4.txt" and not io.exists("cat/nothing.txt")
 }
@@ -98,7 +99,7 @@ test "sessions that end together each get a rescue file of their own" {
   unsaved = [drawn("#."), drawn(".#"), drawn("##")]
   names = tasks.map(unsaved, drawing => folder.rescue(drawing))
   expect names.sorted() == ["rescued-1.txt", "rescued-2.txt", "rescued-3.txt"]
-  expect names.map(name => drawings.parse(io.read_text("cat/{name}"))) == unsaved
+  expect names.map(name => drawings.parse(file_text(name))) == unsaved
 }
 
 test "whatever the disk does, a rescue harms no file, and one that's reported survives a power cut" {
@@ -114,7 +115,7 @@ test "whatever the disk does, a rescue harms no file, and one that's reported su
   })
 
   Disk.restart(Sim.below(9))
-  for (name, drawing) in rescued { expect drawings.parse(io.read_text("cat/{name}")) == drawing }
+  for (name, drawing) in rescued { expect drawings.parse(file_text(name)) == drawing }
 }
 
 fn non_text(rows: Str) -> Text { non_file.to_text(Puzzle(drawn(rows)).without_starts()) }
@@ -130,12 +131,12 @@ test "whatever the disk does, puzzle.non is whole, and one that's reported survi
   }))
 
   Disk.restart(Sim.below(9))
-  found = io.read_text("cat/puzzle.non")
+  found = file_text("puzzle.non")
   expect found == non_text("## ##") or (found == non_text("#.") and not is_reported)
 }
 
 test "of two sessions that export at once, one's file is left whole" {
   folder = opened()
   _ = tasks.all(() => export_non(folder, "#."), () => export_non(folder, "## ##"))
-  expect [non_text("#."), non_text("## ##")].has(io.read_text("cat/puzzle.non"))
+  expect [non_text("#."), non_text("## ##")].has(file_text("puzzle.non"))
 }

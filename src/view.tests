@@ -1,13 +1,14 @@
 import colors { ColorSupport }
-import io
 import system { FakeDisk }
 import tasks
+import ./folders { file_text, put_file, saved }
 import ./model
 import ./pictures { Picture }
 import ./puzzles { Puzzle }
 import ./samples { Sample, drawn, slow_to_solve, slow_to_stall }
 import ./screens {
-  app_for, app_with, frame_after, frame_after_search, screen_after, screen_in_time,
+  app_for, app_with, frame_after, frame_after_search, last_line_after, render, screen_after,
+  screen_in_time,
 }
 
 with Fs, Disk, FileInfo, FileControl = FakeDisk.new()
@@ -166,10 +167,6 @@ test "brackets resize, and u and r undo and redo" {
   expect not screen_after(edit app, "l").contains("Nothing to redo.")
 }
 
-fn last_line_after(edit app: App, keys: Str) -> Text {
-  copy screen_after(edit app, keys).lines()[23].trim()
-}
-
 test "cropping the cat says what went, and u brings it back" {
   var app = app_for(samples.cat())
   expect last_line_after(edit app, "[") == "Removed 4 filled cells: u brings them back."
@@ -252,8 +249,6 @@ test "suggestions appear by themselves, and n goes to the best" {
   expect screen_after(edit app, "n").contains("There's no change to suggest.")
 }
 
-fn saved() -> Text { io.read_text("cat/drawing.txt") }
-
 test "each change is saved in a quarter of a second, even behind the hints or the keys" {
   var app = app_with("..."), session = ui.Session.new((80, 24))
   _ = screen_in_time(edit app, edit session, " ", 250ms)
@@ -328,7 +323,7 @@ test "a picture over 100 on a side is only ever shown saved, or under a warning"
     Fs.free_bytes = if is_full { 0 } else { 1_000_000 }
     session.send_keys("{keys[choice % keys.size]}")
     for _ in 0..2 {
-      frame = session.render((edit provider) => with ui.View = edit provider { show(edit app) })
+      frame = render(edit app, edit session)
       on_file = storage.open("cat", start).1
       expect on_file == app.shop.puzzle.drawing or frame.text().contains("Not saved:")
       session.advance(search_pause)
@@ -351,7 +346,7 @@ test "once another program has changed the file, undoing doesn't hide the warnin
   var app = app_with("..."), session = ui.Session.new((80, 24))
   warning = "Not saved: another program has changed drawing.txt"
   _ = screen_in_time(edit app, edit session, " ", 250ms)
-  io.save("cat/drawing.txt", "..#\n")
+  put_file("drawing.txt", "..#\n")
   expect screen_in_time(edit app, edit session, "L", 250ms).contains(warning)
   expect screen_in_time(edit app, edit session, "u", 250ms).contains(warning)
   expect saved() == "..#\n"
@@ -360,15 +355,15 @@ test "once another program has changed the file, undoing doesn't hide the warnin
 test "e exports the drawing as it is now" {
   var app = app_with("#. .#")
   expect screen_after(edit app, "e").contains("marked NOT READY")
-  expect io.read_text("cat/puzzle.txt").contains("\nNOT READY")
+  expect file_text("puzzle.txt").contains("\nNOT READY")
   expect screen_after(edit app, " e").contains("marked READY")
-  expect io.read_text("cat/puzzle.txt").contains("\nREADY")
+  expect file_text("puzzle.txt").contains("\nREADY")
 }
 
 test "later strokes leave an export alone" {
   var app = app_with("#. .#"), session = ui.Session.new((80, 24))
   _ = screen_in_time(edit app, edit session, "e ", 1s)
-  expect saved() == "..\n.#\n" and io.read_text("cat/puzzle.txt").contains("\nNOT READY")
+  expect saved() == "..\n.#\n" and file_text("puzzle.txt").contains("\nNOT READY")
 }
 
 test "an export that fails says so" {
@@ -404,7 +399,7 @@ test "a puzzle that's all starting cells is ready, has no hints, and can be expo
   expect screen.contains("READY") and screen.contains("0 hints, 0 rounds")
   expect screen.contains("There are no hints, since every cell is a starting cell.")
   expect screen_after(edit app, "e").contains("marked READY")
-  expect io.read_text("cat/puzzle.txt").contains("1 | # x\n1 | x #\n")
+  expect file_text("puzzle.txt").contains("1 | # x\n1 | x #\n")
 }
 
 test "? lists the keys, and the key that closes the list doesn't draw" {
@@ -420,7 +415,7 @@ test "whatever is pressed, READY is on the screen only for a ready drawing" (cho
   for choice in choices.first_items(40) {
     session.send_keys("{keys[choice % keys.size]}")
     session.advance(search_pause)
-    frame = session.render((edit provider) => with ui.View = edit provider { show(edit app) })
+    frame = render(edit app, edit session)
     is_ready = Puzzle(app.shop.puzzle.drawing).verdict() is :ready
     expect frame.text().contains("READY") == (is_ready and app.shown_hint is none)
   }
@@ -429,7 +424,7 @@ test "whatever is pressed, READY is on the screen only for a ready drawing" (cho
 test "any size of screen can be drawn" {
   var app = app_with("##. .## ..#"), session = ui.Session.new((each(1, 28, 33), each(1, 2, 5)))
   session.send_keys(each("", "t", "?"))
-  expect session.render((edit provider) => with ui.View = edit provider { show(edit app) }) succeeds
+  expect render(edit app, edit session) succeeds
 }
 
 test "a picture of 20 by 20 fits on a screen of 80 by 24" {

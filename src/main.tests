@@ -8,13 +8,7 @@ import unix { FakeTerminal, SignalKind }
 import extra/tui
 import ./folders { file_text, folder_contents, put_file, saved }
 
-with Env = FakeEnv { vars: Map(), arguments: ["cat", "--width", "3", "--height", "2"] },
-  Fs, Disk, FileInfo, FileControl = FakeDisk.new(),
-  Log = FakeLog.new(),
-  Signals = FakeSignals.new(),
-  Stdin = FakeStdin { input: [], stays_open: true },
-  Stdout, Console = FakeStdout.new(),
-  Terminal = FakeTerminal.new()
+with main
 
 test "q quits, and the terminal is put back" {
   // If the q were lost, the program would rightly keep running.
@@ -207,39 +201,6 @@ test "strokes on a drawing.txt that has become a link are rescued" {
   expect saved() == "#\n"
 }
 
-// What main returns if the drawing is saved, and the signal that then ends the program.
-table Leaving     | code: u8 | signal: SignalKind? {
-  quit            | 0        | none
-  ctrl_c          | 130      | none
-  sigterm         | 130      | :term
-  closed_terminal | 130      | :hup
-  failed_terminal | 130      | none
-}
-
-// Runs main beside `others`, and leaves at `end`. Keys have to be scheduled before this.
-fn session_beside<E>(leaving: Leaving, others: concurrent fn() fails E, end: Duration = 10s) -> u8 {
-  match leaving {
-    :quit => Stdin.after(end, "q")
-    :ctrl_c => Stdin.after(end, "\x03")
-    :sigterm => Signals.after(end, :term)
-    :closed_terminal => Signals.after(end, :hup)
-    :failed_terminal => Stdin.after(end, "h")  // The read after this key is the one that fails.
-  }
-
-  (code, _, _) = tasks.all(
-    () => main(),
-    () => others(),
-    () => {
-      _ = tasks.sleep(end - 10ms)
-      if leaving is :failed_terminal { Stdin.read.answer_next(:failed(:other)) }
-    },
-  )
-
-  code
-}
-
-fn last_logged() -> Text { Log.lines.last() else "" }
-
 test "however the session ends, it stops S with nothing added" (leaving: Leaving) {
   run_as_written()
   diagonal = List.filled_by(80, y => "{".".repeat(y)}#{".".repeat(79 - y)}\n").join("")
@@ -286,106 +247,6 @@ test "whatever touches the file, and however the session ends, what was drawn is
   }
 }
 
-test "a key that comes in two pieces leaves the drawing alone" {
-  run_as_written()
-  put_file("drawing.txt", "@.#\n..#\n")
-  key = each("\x1b[C", "\x1b[D", "\x1b[A", "\x1b[B", "\x1b[H", "\x1b[F", "\x1b[3~")
-  (cut, gap) = (each(1, 2), each(60ms, 300ms))
-  Stdin.after(1s, key[..cut])
-  Stdin.after(1s + gap, key[cut..])
-  Stdin.after(3s, "u")
-  Stdin.after(4s, "q")
-  expect main() == 0 and saved() == "@.#\n..#\n" and is_showing("Nothing to undo.")
-}
-
-test "Esc alone leaves the hints, and a later [ crops" {
-  run_as_written()
-  put_file("drawing.txt", "@.#\n..#\n")
-  Stdin.after(500ms, each("l", "t"))
-  Stdin.after(1s, "\x1b")
-  Stdin.after(1s + each(600ms, 1s), "[")
-  Stdin.after(3s, "q")
-  expect main() == 0 and saved() == "@.\n..\n"
-}
-
-test "a second Esc, pressed while the first is waited on, still leaves the hints" {
-  run_as_written()
-  put_file("drawing.txt", "@.#\n..#\n")
-  Stdin.after(500ms, "t")
-  for press in 0..each(2, 3) { Stdin.after(1s + 200ms * press, "\x1b") }
-  Stdin.after(3s, "[q")
-  expect main() == 0 and saved() == "@.\n..\n"
-}
-
-test "waiting for the rest of a key holds up neither the keys before it nor their save" {
-  run_as_written()
-  Stdin.after(1s, " \x1b")
-  code = session_beside(:quit, () => {
-    _ = tasks.sleep(1.3s)
-    expect saved() == "#..\n...\n"
-  })
-
-  expect code == 0
-}
-
-const terminal_keys: List<Text> = [
-  " ",
-  "t",
-  "l",
-  "é",
-  "\x1b",
-  "\x1bC",
-  "\x1b[A",
-  "\x1b[B",
-  "\x1b[C",
-  "\x1b[D",
-  "\x1bOC",
-  "\x1bOH",
-  "\x1b[1;2C",
-  "\x1b[1;2B",
-  "\x1b[H",
-  "\x1b[F",
-  "\x1b[3~",
-  "\x1b\x1b[C",
-  "\x1bOS",
-  "\x1b[[C",
-  "\x1b[<0;5;5M",
-  "\x1b[M CC",
-  "\x1b[200~[ C\x1b[201~",
-]
-
-type Gap = Int where 0 <= it <= 500
-
-// A key, and the milliseconds between each of its bytes and the next.
-data SlowKey { choice: u8, gaps: [Gap; 3] }
-
-// Returns the drawing and the screen that a session is left with.
-fn outcome_of(keys: [SlowKey], is_split: Bool) -> (Text, Text) {
-  put_file("drawing.txt", "@.#.\n.#..\n..#x\n")
-  Stdout.out.clear()
-  var time = 1s
-  for key in keys {
-    for at, byte in terminal_keys[key.choice % terminal_keys.size].bytes {
-      if is_split and at > 0 { time += Duration.from_ms(key.gaps[at % 3]) }
-      Stdin.after(time, [byte])
-    }
-
-    time += 1s
-  }
-
-  Stdin.after(time, "q")
-  expect main() == 0
-  (saved(), screen_text())
-}
-
-test "wherever keys are split, with gaps up to half a second, they do what they do whole" (
-  keys: [SlowKey; 4],
-) {
-  run_as_written()
-  whole = outcome_of(keys, is_split: false)
-  expect whole.1.contains("4 × 3") and outcome_of(keys, is_split: true) == whole
-}
-
 // Begins to save a file, as another session would, and goes no further until `time` has passed.
 fn freeze_in_save(name: Str, time: Duration) {
   folder = io.Folder.open_to_edit("cat")
@@ -393,15 +254,6 @@ fn freeze_in_save(name: Str, time: Duration) {
     _ = tasks.sleep(time)
   })
 }
-
-// Returns what's on the screen, or what was when the program left it.
-fn screen_text() -> Text {
-  var screen = tui.Pane.new(80, 24, 0)
-  _ = screen.push(Stdout.out.cut_bytes("\x1b[?1049l").0)
-  screen.frame(0).text()
-}
-
-fn is_showing(text: Str) -> Bool { screen_text().contains(text) }
 
 test "beside a frozen save there's a warning, keys work, and the save is tried again" {
   run_as_written()

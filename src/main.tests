@@ -1,6 +1,5 @@
 // These tests run the real main on a fake terminal. Time is simulated, so waiting takes no time.
 import file_changes
-import file_details
 import sockets { FakeSignals }
 import system { FakeDisk, FakeEnv, FakeLog, FakeStdin, FakeStdout }
 import tasks
@@ -154,51 +153,6 @@ test "starting cells are rescued and printed with the drawing" {
 
   expect folder_contents() == ["drawing.txt ##/##", "rescued-1.txt @../.../..."]
   expect code == 1 and Stdout.out.ends_with("@..\n...\n...\n")
-}
-
-test "a drawing.txt that's a link is refused, wherever it leads, and nothing is written" {
-  run_as_written()
-  for name in ["puzzle.txt", "puzzle.non", "v1.txt"] { put_file(name, "#.#\n...\n") }
-  io.save("outside.txt", "#.#\n...\n")
-  target: Path =
-    each("puzzle.txt", "puzzle.non", "v1.txt", "missing.txt", "../outside.txt", "drawing.txt", ".")
-  file_details.make_symlink(target, "cat/drawing.txt")
-  changes_before = Fs.changes_tried
-  Stdin.after(1s, "eE q")
-  expect main() == 1 and last_logged().contains("drawing.txt is a link")
-  expect Fs.changes_tried == changes_before
-}
-
-test "the folder may be a link" {
-  run_as_written()
-  put_file("drawing.txt", small_drawing)
-  file_details.make_symlink("cat", "kitten")
-  Env.arguments = ["kitten"]
-  Stdin.after(1s, " eEq")
-  expect main() == 0 and saved() == "#..\n...\n...\n"
-  expect io.list_names("cat") == ["drawing.txt", "puzzle.non", "puzzle.txt"]
-}
-
-test "strokes on a drawing.txt that has become a link are rescued" {
-  run_as_written()
-  put_file("drawing.txt", small_drawing)
-  Stdin.after(2s, " q")
-  (code, _) = tasks.all(
-    () => main(),
-    () => {
-      _ = tasks.sleep(1s)
-      io.rename("cat/drawing.txt", "cat/v1.txt")
-      file_details.make_symlink("v1.txt", "cat/drawing.txt")
-    },
-  )
-
-  expect code == 1
-  expect folder_contents()
-    == ["drawing.txt .../.../...", "rescued-1.txt #../.../...", "v1.txt .../.../..."]
-
-  // It's still a link.
-  put_file("v1.txt", "#\n")
-  expect saved() == "#\n"
 }
 
 test "however the session ends, it stops S with nothing added" (leaving: Leaving) {

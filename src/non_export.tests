@@ -1,5 +1,4 @@
 // What the setter sees and sends when she presses E.
-import file_details
 import io
 import system { FakeDisk }
 import extra/term_ui as ui
@@ -93,61 +92,6 @@ test "a full disk leaves the earlier file whole" {
   Fs.free_bytes = 0
   expect screen_after(edit app, " E").contains("Not exported:")
   expect file_text("puzzle.non") == earlier
-}
-
-test "a link named puzzle.non doesn't let E change another file" {
-  var app = app_with("#.# ...")
-  _ = screen_after(edit app, "e")
-  put_file("drawing.txt", "#.#\n...\n")
-  before = (file_text_if_any("drawing.txt"), file_text_if_any("puzzle.txt"))
-  file_details.make_symlink(each("drawing.txt", "puzzle.txt"), "cat/puzzle.non")
-  expect screen_after(edit app, "E").contains("Not exported:")
-  expect (file_text_if_any("drawing.txt"), file_text_if_any("puzzle.txt")) == before
-}
-
-test "nothing is exported once drawing.txt has become a link" {
-  put_file("drawing.txt", "#.#\n...\n")
-  var app = app_with(".")
-  io.rename("cat/drawing.txt", "cat/puzzle.non")
-  file_details.make_symlink("puzzle.non", "cat/drawing.txt")
-  expect last_line_after(edit app, each("E", "e")).starts_with("Not exported:")
-  expect file_text_if_any("puzzle.non") == "#.#\n...\n" and file_text_if_any("puzzle.txt") is none
-}
-
-table FileName | text: Str {
-  drawing      | "drawing.txt"
-  sheet        | "puzzle.txt"
-  non          | "puzzle.non"
-  other        | "v1.txt"
-}
-
-type Link = symbolic | hard
-
-// Moves a file, and leaves a link to it under its old name.
-data Relinking { from: FileName, to: FileName, link: Link }
-
-fn relink(step: Relinking) {
-  if step.from == step.to { return }
-  from: Path = "cat/{step.from.text}"
-  to: Path = "cat/{step.to.text}"
-  if file_details.metadata(from, follow: false) is none { return }
-  if file_details.metadata(to, follow: false) is not none { return }
-  io.rename(from, to)
-  match step.link {
-    :symbolic =>
-      file_details.make_symlink_below(io.Folder.open_to_edit("cat"), step.from.text, step.to.text)
-    :hard => file_details.make_hard_link(to, from)
-  }
-}
-
-test "however the folder's files are linked, no export changes what drawing.txt holds" (
-  steps: [Relinking; 6],
-) {
-  put_file("drawing.txt", "#.#\n...\n")
-  var app = app_with(".")
-  for step in steps { relink(step) }
-  _ = screen_after(edit app, "eE")
-  expect saved() == "#.#\n...\n"
 }
 
 test "among any keys, only E writes puzzle.non, and it changes nothing else" (

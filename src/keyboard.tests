@@ -35,6 +35,24 @@ test "a second Esc, pressed while the first is waited on, still leaves the hints
   expect run_main() == 0 and saved() == "@.\n..\n"
 }
 
+test "Esc and a letter within half a second are one Alt key, which does nothing" {
+  run_as_written()
+  put_file("drawing.txt", "@.#\n..#\n")
+  Stdin.after(1s, "\x1b")
+  Stdin.after(1.2s, "C")
+  Stdin.after(2.2s, "u")
+  Stdin.after(3s, "t\x1b")
+  Stdin.after(3.2s, "l")
+  code = session_beside(:quit, () => {
+    _ = tasks.sleep(2.5s)
+    expect is_showing("Nothing to undo.")
+    _ = tasks.sleep(1.7s)
+    expect is_showing("HINT 1 OF")
+  })
+
+  expect code == 0 and saved() == "@.#\n..#\n"
+}
+
 test "waiting for the rest of a key holds up neither the keys before it nor their save" {
   run_as_written()
   Stdin.after(1s, " \x1b")

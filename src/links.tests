@@ -3,7 +3,7 @@ import file_details
 import io
 import tasks
 import ./folders { file_text_if_any, folder_contents, put_file, saved }
-import ./main { last_logged, run_main }
+import ./main { is_showing, last_logged, run_main, session_beside }
 import ./screens { app_with, last_line_after, screen_after }
 
 with main
@@ -29,6 +29,30 @@ test "the folder may be a link" {
   Stdin.after(1s, " eEq")
   expect run_main() == 0 and saved() == "#..\n...\n...\n"
   expect io.list_names("cat") == ["drawing.txt", "puzzle.non", "puzzle.txt"]
+}
+
+test "a link to a missing folder opens blank, and the warning comes with the first change" {
+  run_as_written()
+  file_details.make_symlink("missing", "cat")
+  Env.arguments = ["cat", "--width", "3", "--height", "1"]
+  Stdin.after(2s, " ")
+  code = session_beside(:quit, () => {
+    _ = tasks.sleep(1.9s)
+    expect is_showing("BLANK") and not is_showing("Not saved:")
+    _ = tasks.sleep(1s)
+    expect is_showing("Not saved:")
+  })
+
+  expect code == 1 and Stdout.out.ends_with("#..\n")
+  expect last_logged().contains("no rescue file could be written")
+}
+
+test "a drawing.txt that's a hard link is saved, and its other name keeps the old drawing" {
+  run_as_written()
+  put_file("drawing.txt", "#.#\n...\n")
+  file_details.make_hard_link("cat/drawing.txt", "cat/v1.txt")
+  Stdin.after(1s, " q")
+  expect run_main() == 0 and folder_contents() == ["drawing.txt ..#/...", "v1.txt #.#/..."]
 }
 
 test "strokes on a drawing.txt that has become a link are rescued" {

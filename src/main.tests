@@ -18,6 +18,21 @@ test "q quits, and the terminal is put back" {
   expect Stdout.out.contains("██")
 }
 
+test "q closes the list of keys and goes back to the hints, and a second q quits" {
+  run_as_written()
+  put_file("drawing.txt", "#.#\n...\n")
+  Stdin.after(1s, "t?")
+  Stdin.after(2s, "q")
+  code = session_beside(:quit, () => {
+    _ = tasks.sleep(1.5s)
+    expect is_showing("Press any key to go back.")
+    _ = tasks.sleep(1s)
+    expect is_showing("HINT 1 OF") and not is_showing("Press any key to go back.")
+  })
+
+  expect code == 0
+}
+
 test "the mouse and paste modes are off at the end" {
   run_as_written()
   Stdin.after(1s, "q")
@@ -53,6 +68,15 @@ test "a drawing carries on where it was left, at its own size" {
   put_file("drawing.txt", ".#\n")
   Stdin.after(1s, " q")
   expect main() == 0 and saved() == "##\n"
+}
+
+test "another editor's line ends are kept until the drawing changes" {
+  run_as_written()
+  put_file("drawing.txt", "#.\r\n.#\r\n\r\n")
+  Stdin.after(1s, "leq")
+  expect main() == 0 and saved() == "#.\r\n.#\r\n\r\n"
+  Stdin.after(1s, " q")
+  expect main() == 0 and saved() == "..\n.#\n"
 }
 
 test "a new drawing is 15 by 15 by default" {
@@ -135,6 +159,20 @@ test "a rescue takes the lowest free number, and the last line names it" {
   ]
   expect code == 1 and Stdout.out.ends_with("##.\n...\n...\n")
   expect last_logged().ends_with("rescued-2.txt")
+}
+
+test "a rescue file in the folder is neither opened, mentioned nor changed" {
+  run_as_written()
+  put_file("rescued-1.txt", "##\n##\n")
+  Env.arguments = ["cat", "--width", "3", "--height", "1"]
+  Stdin.after(1s, " ")
+  code = session_beside(:quit, () => {
+    _ = tasks.sleep(500ms)
+    expect is_showing("BLANK")
+  })
+
+  expect code == 0 and Log.lines.is_empty() and not Stdout.out.contains("rescue")
+  expect saved() == "#..\n" and file_text("rescued-1.txt") == "##\n##\n"
 }
 
 test "starting cells are rescued and printed with the drawing" {

@@ -167,6 +167,21 @@ test "brackets resize, and u and r undo and redo" {
   expect not screen_after(edit app, "l").contains("Nothing to redo.")
 }
 
+test "undo puts the cursor on the stroke, and redo puts it back where it was" {
+  var app = app_with("... ... ...")
+  screen = screen_after(edit app, "l jjlu")
+  expect screen.contains("BLANK") and screen.contains("Cell 1,2")
+  expect screen_after(edit app, "r").contains("Cell 3,3")
+  expect app.shop.puzzle.drawing == drawn(".#. ... ...")
+}
+
+test "a [ on a picture of one column gives no notice, and leaves the step to redo" {
+  var app = app_with("# #")
+  expect last_line_after(edit app, "") == last_line_after(edit app, " u[")
+  _ = screen_after(edit app, "r")
+  expect app.shop.puzzle.drawing == drawn(". #")
+}
+
 test "cropping the cat says what went, and u brings it back" {
   var app = app_for(samples.cat())
   expect last_line_after(edit app, "[") == "Removed 4 filled cells: u brings them back."

@@ -9,6 +9,7 @@ import extra/term_ui as ui
 import ./drawings { Drawing }
 import ./keyboard { Held, Unfinished, WholeKeys }
 import ./pictures
+import ./saver { Saver }
 import ./storage { Folder }
 import ./view { App }
 import ./workshop { Workshop }
@@ -26,30 +27,6 @@ Options is cli.Cli { folder as "FOLDER" }
 
 // How long the program has to finish after a signal such as SIGTERM.
 const time_to_stop = 5s
-
-// Saves the drawing for the last time, or else rescues it. Returns what to tell the setter if it
-// couldn't be saved.
-fn put_away(edit folder: Folder, drawing: Drawing) -> LogLine? {
-  // It tries a rescue just when the save has failed, and only a save that works goes unreported.
-  claim if result is none {
-    Folder.save_on_exit(drawing: drawing) returned _ and Folder.rescue never called
-  } else {
-    Folder.rescue(drawing: drawing) called
-  }
-
-  claim before Folder.rescue(_, _) { Folder.save_on_exit failed _ }
-
-  folder.save_on_exit(drawing) catch unsaved {
-    complaint: LogLine = "can't save the drawing, so it's printed above: {unsaved}"
-    name = folder.rescue(drawing) catch e {
-      return "{complaint}; no rescue file could be written either: {e}"
-    }
-
-    return "{complaint}; a copy is in the puzzle's folder, as {name}"
-  }
-
-  none
-}
 
 // As `ui.run` stops, it turns off the mouse with a `write` that no signal interrupts, so a terminal
 // that takes no output would use up the time for the last save. This leaves that to `full_screen`,
@@ -73,7 +50,7 @@ fn run_on_screen(edit app: App, edit complaint: LogLine?) -> u8 {
     }
 
     // This can't wait until the terminal is put back. That may hang, and after it a signal kills.
-    complaint = as_cleanup(() => put_away(edit app.folder, app.shop.puzzle.drawing))
+    complaint = as_cleanup(() => app.saver.put_away(app.shop.puzzle.drawing))
     view_ending
   })
 
@@ -87,7 +64,7 @@ fn run_on_screen(edit app: App, edit complaint: LogLine?) -> u8 {
 
 fn main() -> u8 {
   // However the view ends, the drawing is put away. That it's the latest one is only tested.
-  claim after ui.run returned _ { put_away called }
+  claim after ui.run returned _ { Saver.put_away called }
 
   // It never waits long for another session, which may be frozen.
   claim before io.update(_, _, wait, _) { wait <= 100ms }
@@ -112,7 +89,7 @@ fn main() -> u8 {
     return io.report(1, "nonogram: {e}")
   }
 
-  var app = App { shop: Workshop(drawing), folder }
+  var app = App { shop: Workshop(drawing), saver: Saver(folder) }
   var complaint: LogLine? = none
   exit_code = run_on_screen(edit app, edit complaint) catch e {
     io.report(1, "nonogram: can't use the terminal: {e}")

@@ -47,3 +47,8 @@ pub const slow_to_stall = "#..#..# #.##..# .##.#.. ..#.##. #...#.. #......"
 const cat_file: [u8] = embed "../examples/cat/drawing.txt"
 
 pub fn cat() -> Drawing { drawn(cat_file.utf8_lossy()) }
+
+// S needs several turns for this, if it's 30 or more on a side.
+pub fn diagonal(side: grid.Side) -> Drawing {
+  Drawing(grid.filled_by(side, side, cell => cell.x == cell.y))
+}

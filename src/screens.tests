@@ -6,13 +6,14 @@ import ./drawings { Drawing }
 import ./model
 import ./pictures { Picture }
 import ./samples { drawn }
+import ./saver { Saver }
 import ./storage
 import ./view { App, show }
 import ./workshop { Workshop }
 
 pub fn app_for(fresh: Drawing) -> App {
   (folder, drawing) = storage.open("cat", fresh)
-  App { shop: Workshop(drawing), folder }
+  App { shop: Workshop(drawing), saver: Saver(folder) }
 }
 
 pub fn app_with(rows: Str) -> App { app_for(drawn(rows)) }

@@ -1,10 +1,8 @@
 // What the setter sees and sends as she works with starting cells.
 import system { FakeDisk }
-import extra/term_ui as ui
-import ./drawings { Drawing }
 import ./folders { file_text, saved }
-import ./grid
-import ./samples { drawn }
+import ./samples { diagonal, drawn }
+import ./saver { Saver }
 import ./screens { app_for, app_with, frame_after, frame_after_search, screen_after }
 import ./screens { last_line_after, screen_in_time, sidebar_lines, sidebar_of, type_and_wait }
 import ./storage
@@ -123,13 +121,10 @@ test "on a ready or blank puzzle, S only gives a notice" {
   expect app.shop.puzzle.drawing == drawn(rows)
 }
 
-// S needs several turns for this, if it's 30 or more on a side.
-fn diagonal(side: grid.Side) -> Drawing {
-  Drawing(grid.filled_by(side, side, cell => cell.x == cell.y))
-}
-
 // Returns a copy with a folder of its own, so that both can save.
-fn twin_of(app: App) -> App { App { ..app, folder: storage.open("twin", drawn(".")).0 } }
+fn twin_of(app: App) -> App {
+  App { ..app, saver: Saver(storage.open("twin", drawn(".")).0) }
+}
 
 test "S says that it's working, and moving the cursor changes nothing of what it adds" {
   var app = app_for(diagonal(40)), unmoved = twin_of(app)
@@ -174,10 +169,4 @@ test "any other key stops S with nothing added, and then does its usual job" {
   if key == "z" {
     expect screen.contains("Stopped, with no starting cells added.")
   }
-}
-
-test "a stroke is saved on time while S is working" {
-  var app = app_for(diagonal(80)), session = ui.Session.new((80, 24))
-  expect screen_in_time(edit app, edit session, "l S", 250ms).contains("Working")
-  expect saved().starts_with("##.")
 }

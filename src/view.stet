@@ -7,39 +7,30 @@ import ./drawings { Drawing }
 import ./grid { Line }
 import ./looks
 import ./puzzles { Puzzle }
+import ./saver { Saver }
 import ./sidebar
 import ./storage { Folder }
 import ./trail_view
 import ./workshop { Direction, Workshop }
 
-const search_pause = 5ms
-const save_interval = 250ms
-
-// Up to this size, a solve takes some 30 ms at worst, so a save can wait for its timer.
-const max_quick_side = 100
+pub const search_pause = 5ms
 
 const stopped_notice = "Stopped, with no starting cells added."
 const looking_notice = "Still looking for a change to suggest."
 
 pub data App {
   shop: Workshop,
-  folder: Folder,
+  saver: Saver,
   // The hint that's on show, or none while the setter is drawing.
   shown_hint: Size? = none,
   is_help_open: Bool = false,
   notice: Text = "",
-  save_warning: Text = "",
-  // From this time on, any change is saved before another key is handled.
-  save_due: MonotonicTime = MonotonicTime.distant_past(),
 }
 
 // This runs again after every key or timer, so the state only changes inside a handler, or in the
 // save that follows one.
 pub fn show(edit app: App) {
-  // A large picture is never left to be painted while it's unsaved, except under a warning.
-  claim max(app.shop.puzzle.picture().width, app.shop.puzzle.picture().height) <= 100
-    or not app.folder.needs_save(app.shop.puzzle.drawing)
-    or not app.save_warning.is_empty()
+  claim app.saver.may_show(app.shop.puzzle.drawing)
 
   ui.intercept_keys(event => {
     // Keys can come faster than they're solved. After a signal, stop at once to leave time to save.
@@ -48,9 +39,7 @@ pub fn show(edit app: App) {
       return true
     }
 
-    // Timers don't run while keys are waiting, or while Ctrl-Z has suspended the program.
-    if Clock.monotonic() >= app.save_due or event is :key(:char('z'), :ctrl) { save(edit app) }
-
+    app.saver.before_key(app.shop.puzzle.drawing, event)
     app.notice.clear()  // A notice stays until the next key.
     if app.shop.chooser is not none and not is_move(event) {
       app.shop.stop_choosing()
@@ -62,7 +51,7 @@ pub fn show(edit app: App) {
 
   ui.row(gap: 1, () => grid_and_sidebar(app))
   work_between_keys(edit app)
-  autosave(edit app)
+  app.saver.on_timer(app.shop.puzzle.drawing)
   match app.shown_hint {
     some(index) => app.shown_hint = trail_view.keys(index, app.shop.puzzle.deduction.hints.size)
     none => drawing_keys(edit app)
@@ -72,9 +61,10 @@ pub fn show(edit app: App) {
   if ui.is_pressed(:char('E')) { app.notice = export_non(app) }
   if ui.is_pressed(:char('?'), help: "keys") { app.is_help_open = true }
   if ui.is_pressed(:char('q'), help: "quit") { ui.quit() }
+  if not app.saver.warning.is_empty() { ui.text(app.saver.warning, style: ui.theme().error) }
   last_line(app)
   if app.is_help_open { help_dialog(edit app) }
-  save_before_showing(edit app)
+  app.saver.before_showing(app.shop.puzzle.drawing)
 }
 
 fn last_line(app: App) {
@@ -127,32 +117,9 @@ fn grid_and_sidebar(app: App) {
   })
 }
 
-// After a failure, drawing goes on under a warning, and the save is tried again.
-fn autosave(edit app: App) {
-  if not app.folder.needs_save(app.shop.puzzle.drawing) { return }
-  if ui.every("save", save_interval) { save(edit app) }
-  if not app.save_warning.is_empty() { ui.text(app.save_warning, style: ui.theme().error) }
-}
-
-// Solving a larger picture can hold up timers and painting for minutes, so its save can't be left
-// for later. A small one's can, which spares quick strokes a wait for the disk.
-fn save_before_showing(edit app: App) {
-  picture = app.shop.puzzle.picture()
-  if max(picture.width, picture.height) <= max_quick_side { return }
-  if app.save_warning.is_empty() and app.folder.needs_save(app.shop.puzzle.drawing) {
-    save(edit app)
-  }
-}
-
-fn save(edit app: App) {
-  app.save_warning.clear()
-  app.folder.save(app.shop.puzzle.drawing) catch e { app.save_warning = "Not saved: {e}" }
-  app.save_due = Clock.monotonic() + save_interval
-}
-
 // Returns what to tell the setter.
 fn export(app: App) -> Text {
-  app.folder.export(app.shop.puzzle) catch e { return "Not exported: {e}" }
+  app.saver.folder.export(app.shop.puzzle) catch e { return "Not exported: {e}" }
   "{exported_to(storage.export_name, app.shop.puzzle)}."
 }
 
@@ -162,7 +129,7 @@ fn export_non(app: App) -> Text {
   claim never uses files except [Folder.export_non]
 
   sent = app.shop.puzzle.without_starts()
-  app.folder.export_non(sent) catch e { return "Not exported: {e}" }
+  app.saver.folder.export_non(sent) catch e { return "Not exported: {e}" }
   caveat = if app.shop.puzzle.drawing.start_count() > 0 { " (clues only)" } else { "" }
   "{exported_to(storage.non_name, sent)}{caveat}."
 }

@@ -10,8 +10,9 @@ import ./drawings { Drawing }
 import ./keyboard { Held, Unfinished, WholeKeys }
 import ./pictures
 import ./saver { Saver }
+import ./state { App }
 import ./storage { Folder }
-import ./view { App }
+import ./view
 import ./workshop { Workshop }
 
 type NewSide = Int where 1 <= it <= workshop.max_side

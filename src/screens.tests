@@ -7,8 +7,9 @@ import ./model
 import ./pictures { Picture }
 import ./samples { drawn }
 import ./saver { Saver }
+import ./state { App }
 import ./storage
-import ./view { App, show }
+import ./view { show }
 import ./workshop { Workshop }
 
 pub fn app_for(fresh: Drawing) -> App {

@@ -4,7 +4,7 @@ import ./drawings { Drawing }
 import ./model
 import ./samples { Sample, slow_to_solve }
 import ./screens { app_for, app_with, clue_text, frame_after, frame_after_search, sidebar_of }
-import ./view { App }
+import ./state { App }
 
 with Fs, Disk, FileInfo, FileControl = FakeDisk.new()
 

@@ -5,8 +5,8 @@ import ./samples { diagonal, drawn }
 import ./saver { Saver }
 import ./screens { app_for, app_with, frame_after, frame_after_search, screen_after }
 import ./screens { last_line_after, screen_in_time, sidebar_lines, sidebar_of, type_and_wait }
+import ./state { App }
 import ./storage
-import ./view { App }
 
 with Fs, Disk, FileInfo, FileControl = FakeDisk.new()
 

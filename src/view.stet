@@ -7,25 +7,13 @@ import ./drawings { Drawing }
 import ./grid { Line }
 import ./looks
 import ./puzzles { Puzzle }
-import ./saver { Saver }
 import ./sidebar
+import ./state { App }
 import ./storage { Folder }
 import ./trail_view
 import ./workshop { Direction, Workshop }
 
 pub const search_pause = 5ms
-
-const stopped_notice = "Stopped, with no starting cells added."
-const looking_notice = "Still looking for a change to suggest."
-
-pub data App {
-  shop: Workshop,
-  saver: Saver,
-  // The hint that's on show, or none while the setter is drawing.
-  shown_hint: Size? = none,
-  is_help_open: Bool = false,
-  notice: Text = "",
-}
 
 // This runs again after every key or timer, so the state only changes inside a handler, or in the
 // save that follows one.
@@ -40,10 +28,10 @@ pub fn show(edit app: App) {
     }
 
     app.saver.before_key(app.shop.puzzle.drawing, event)
-    app.notice.clear()  // A notice stays until the next key.
+    app.notice = none  // A notice stays until the next key.
     if app.shop.chooser is not none and not is_move(event) {
       app.shop.stop_choosing()
-      app.notice = stopped_notice
+      app.notice = :stopped_choosing
     }
 
     false
@@ -57,8 +45,8 @@ pub fn show(edit app: App) {
     none => drawing_keys(edit app)
   }
 
-  if ui.is_pressed(:char('e'), help: "export") { app.notice = export(app) }
-  if ui.is_pressed(:char('E')) { app.notice = export_non(app) }
+  if ui.is_pressed(:char('e'), help: "export") { app.tell(export(app)) }
+  if ui.is_pressed(:char('E')) { app.tell(export_non(app)) }
   if ui.is_pressed(:char('?'), help: "keys") { app.is_help_open = true }
   if ui.is_pressed(:char('q'), help: "quit") { ui.quit() }
   if not app.saver.warning.is_empty() { ui.text(app.saver.warning, style: ui.theme().error) }
@@ -70,10 +58,10 @@ pub fn show(edit app: App) {
 fn last_line(app: App) {
   if app.shop.chooser is not none {
     ui.text("Working: choosing starting cells… Any key but a move stops it.")
-  } else if app.notice.is_empty() {
-    ui.key_help()
+  } else if app.notice is some(notice) {
+    ui.text(notice.words())
   } else {
-    ui.text(app.notice)
+    ui.key_help()
   }
 }
 
@@ -83,8 +71,8 @@ fn work_between_keys(edit app: App) {
     if ui.every("choose", search_pause) { choose(edit app) }
   } else if not app.shop.search.is_done() and ui.every("search", search_pause) {
     app.shop.think()
-    if app.notice == looking_notice and not app.shop.search.is_looking_for_first() {
-      app.notice.clear()
+    if app.notice == :still_looking and not app.shop.search.is_looking_for_first() {
+      app.notice = none
     }
   }
 }
@@ -93,15 +81,15 @@ fn start_choosing(edit app: App) {
   if app.shop.start_choosing() {
     choose(edit app)  // A small puzzle is done in this turn, before another key can stop it.
   } else if app.shop.puzzle.verdict() is :ready {
-    app.notice = "The puzzle is already ready."
+    app.tell("The puzzle is already ready.")
   } else {
-    app.notice = "There's no picture to choose starting cells for."
+    app.tell("There's no picture to choose starting cells for.")
   }
 }
 
 fn choose(edit app: App) {
   cells = app.shop.choose() else return
-  app.notice = "Added {cells.size.with_noun("starting cell", "starting cells")}."
+  app.tell("Added {cells.size.with_noun("starting cell", "starting cells")}.")
 }
 
 fn grid_and_sidebar(app: App) {
@@ -181,22 +169,22 @@ fn drawing_keys(edit app: App) {
   if ui.is_pressed(:char('s')) { app.shop.toggle_start() }
   if ui.is_pressed(:char('S')) { start_choosing(edit app) }
   if ui.is_pressed(:char('C')) and not app.shop.clear_starts() {
-    app.notice = "There are no starting cells to remove."
+    app.tell("There are no starting cells to remove.")
   }
 
   if ui.is_pressed(:char('n'), help: "next fix") { visit_next_fix(edit app) }
   if ui.is_pressed(:char('u'), help: "undo") and not app.shop.undo() {
-    app.notice = "Nothing to undo."
+    app.tell("Nothing to undo.")
   }
 
-  if ui.is_pressed(:char('r')) and not app.shop.redo() { app.notice = "Nothing to redo." }
+  if ui.is_pressed(:char('r')) and not app.shop.redo() { app.tell("Nothing to redo.") }
   if ui.is_pressed(:char('t'), help: "hints") {
     if not app.shop.puzzle.deduction.hints.is_empty() {
       app.shown_hint = 0
     } else if app.shop.puzzle.deduction.is_complete() {
-      app.notice = "There are no hints, since every cell is a starting cell."
+      app.tell("There are no hints, since every cell is a starting cell.")
     } else {
-      app.notice = "There are no hints, since no line settles a cell."
+      app.tell("There are no hints, since no line settles a cell.")
     }
   }
 }
@@ -204,17 +192,17 @@ fn drawing_keys(edit app: App) {
 fn visit_next_fix(edit app: App) {
   match app.shop.visit_next_fix() {
     :moved => {}
-    :still_looking => if app.notice != stopped_notice { app.notice = looking_notice }
-    :none_helps => app.notice = "There's no change to suggest."
+    :still_looking => if app.notice != :stopped_choosing { app.notice = :still_looking }
+    :none_helps => app.tell("There's no change to suggest.")
   }
 }
 
 fn move_edge(edit app: App, direction: Direction) {
   before = app.shop.puzzle
   if not app.shop.move_edge(direction) {
-    app.notice = "A side can't grow past {workshop.max_side} cells."
+    app.tell("A side can't grow past {workshop.max_side} cells.")
   } else if crop_notice(before.drawing, app.shop.puzzle.drawing) is some(notice) {
-    app.notice = notice
+    app.tell(notice)
   }
 }
 

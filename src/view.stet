@@ -4,6 +4,7 @@ import extra/term_ui as ui
 import extra/tui { Event, Frame, Key }
 import ./canvas
 import ./drawings { Drawing }
+import ./exports
 import ./grid { Line }
 import ./looks
 import ./puzzles { Puzzle }
@@ -45,8 +46,8 @@ pub fn show(edit app: App) {
     none => drawing_keys(edit app)
   }
 
-  if ui.is_pressed(:char('e'), help: "export") { app.tell(export(app)) }
-  if ui.is_pressed(:char('E')) { app.tell(export_non(app)) }
+  if ui.is_pressed(:char('e'), help: "export") { app.tell(exports.write_sheet(app)) }
+  if ui.is_pressed(:char('E')) { app.tell(exports.write_non(app)) }
   if ui.is_pressed(:char('?'), help: "keys") { app.is_help_open = true }
   if ui.is_pressed(:char('q'), help: "quit") { ui.quit() }
   if not app.saver.warning.is_empty() { ui.text(app.saver.warning, style: ui.theme().error) }
@@ -103,27 +104,6 @@ fn grid_and_sidebar(app: App) {
     some(index) => trail_view.describe(app.shop.puzzle, index)
     none => sidebar.show(app.shop)
   })
-}
-
-// Returns what to tell the setter.
-fn export(app: App) -> Text {
-  app.saver.folder.export(app.shop.puzzle) catch e { return "Not exported: {e}" }
-  "{exported_to(storage.export_name, app.shop.puzzle)}."
-}
-
-// Returns what to tell the setter. Without its starting cells, a ready puzzle may not be ready.
-fn export_non(app: App) -> Text {
-  claim before Folder.export_non(_, exported) { exported.picture() == app.shop.puzzle.picture() }
-  claim never uses files except [Folder.export_non]
-
-  sent = app.shop.puzzle.without_starts()
-  app.saver.folder.export_non(sent) catch e { return "Not exported: {e}" }
-  caveat = if app.shop.puzzle.drawing.start_count() > 0 { " (clues only)" } else { "" }
-  "{exported_to(storage.non_name, sent)}{caveat}."
-}
-
-fn exported_to(name: Str, sent: Puzzle) -> Text {
-  "Exported to {name} in the puzzle's folder, marked {sent.verdict().label()}"
 }
 
 fn draw_picture(edit frame: Frame, shop: Workshop) {

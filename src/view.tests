@@ -264,26 +264,6 @@ test "suggestions appear by themselves, and n goes to the best" {
   expect screen_after(edit app, "n").contains("There's no change to suggest.")
 }
 
-test "e exports the drawing as it is now" {
-  var app = app_with("#. .#")
-  expect screen_after(edit app, "e").contains("marked NOT READY")
-  expect file_text("puzzle.txt").contains("\nNOT READY")
-  expect screen_after(edit app, " e").contains("marked READY")
-  expect file_text("puzzle.txt").contains("\nREADY")
-}
-
-test "later strokes leave an export alone" {
-  var app = app_with("#. .#"), session = ui.Session.new((80, 24))
-  _ = screen_in_time(edit app, edit session, "e ", 1s)
-  expect saved() == "..\n.#\n" and file_text("puzzle.txt").contains("\nNOT READY")
-}
-
-test "an export that fails says so" {
-  var app = app_with("#")
-  Fs.free_bytes = 0
-  expect screen_after(edit app, "e").contains("Not exported")
-}
-
 test "t steps through the hints, and shows only what they've told" {
   var app = app_with("##.# .#.. ###.")
   first = screen_after(edit app, "th")

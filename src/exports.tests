@@ -1,4 +1,4 @@
-// What the setter sees and sends when she presses E.
+// What the setter sees and sends when she presses e or E.
 import io
 import system { FakeDisk }
 import extra/term_ui as ui
@@ -14,6 +14,26 @@ with Fs, Disk, FileInfo, FileControl = FakeDisk.new()
 
 const exported = "Exported to puzzle.non in the puzzle's folder"
 
+test "e exports the drawing as it is now" {
+  var app = app_with("#. .#")
+  expect screen_after(edit app, "e").contains("marked NOT READY")
+  expect file_text("puzzle.txt").contains("\nNOT READY")
+  expect screen_after(edit app, " e").contains("marked READY")
+  expect file_text("puzzle.txt").contains("\nREADY")
+}
+
+test "later strokes leave an export alone" {
+  var app = app_with("#. .#"), session = ui.Session.new((80, 24))
+  _ = screen_in_time(edit app, edit session, "e ", 1s)
+  expect saved() == "..\n.#\n" and file_text("puzzle.txt").contains("\nNOT READY")
+}
+
+test "an export that fails says so" {
+  var app = app_with("#")
+  Fs.free_bytes = 0
+  expect screen_after(edit app, "e").contains("Not exported")
+}
+
 test "E writes just puzzle.non, and says so" {
   var app = app_with("#.# ...")
   expect last_line_after(edit app, "E") == "{exported}, marked READY."
@@ -22,7 +42,7 @@ test "E writes just puzzle.non, and says so" {
   expect io.list_names("cat") == ["puzzle.non"]
 }
 
-test "another E replaces the file" {
+test "a second E replaces puzzle.non" {
   var app = app_with("#. .#")
   expect last_line_after(edit app, "E") == "{exported}, marked NOT READY."
   expect file_text("puzzle.non")
@@ -59,14 +79,14 @@ test "E works in the hints, and each export leaves the other alone" {
   expect file_text("puzzle.non").lines()[5] == "1,1" and app.shop.puzzle.drawing == drawn("### ...")
 }
 
-test "a picture of 300 by 1 has 300 columns" {
+test "puzzle.non has 300 columns for a picture of 300 by 1" {
   var app = app_with("#".repeat(300))
   _ = screen_after(edit app, "E")
   expect file_text("puzzle.non")
     == "title \"READY\"\nwidth 300\nheight 1\n\nrows\n300\n\ncolumns\n" + "1\n".repeat(300)
 }
 
-test "the mark is for the clues alone, and the notice says so if there are starting cells" {
+test "E's mark is for the clues alone, and its notice says so if there are starting cells" {
   (rows, mark) = each(("@. .#", "NOT READY"), ("@# .#", "READY"))
   var app = app_with(rows)
   expect last_line_after(edit app, "E") == "{exported}, marked {mark} (clues only)."
@@ -85,7 +105,7 @@ test "a folder named puzzle.non is left alone, and the next stroke is saved" {
   expect saved() == "..#\n...\n"
 }
 
-test "a full disk leaves the earlier file whole" {
+test "a full disk leaves the earlier puzzle.non whole" {
   var app = app_with("#.# ...")
   _ = screen_after(edit app, "E")
   earlier = file_text("puzzle.non")

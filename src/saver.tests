@@ -1,10 +1,10 @@
 import system { FakeDisk }
 import tasks
+import ./background
 import ./folders { put_file, saved }
 import ./grid
 import ./samples { diagonal }
 import ./screens { app_for, app_with, render, screen_in_time }
-import ./view
 
 with Fs, Disk, FileInfo, FileControl = FakeDisk.new()
 
@@ -91,7 +91,7 @@ test "a picture over 100 on a side is only ever shown saved, or under a warning"
       frame = render(edit app, edit session)
       on_file = storage.open("cat", start).1
       expect on_file == app.shop.puzzle.drawing or frame.text().contains("Not saved:")
-      session.advance(view.search_pause)
+      session.advance(background.search_pause)
     }
   }
 }

@@ -103,3 +103,7 @@ pub fn sidebar_of(frame: Frame) -> List<Text> {
   lines = sidebar_lines(frame)
   lines.split_where(line => line.is_empty()).map(part => part.join(" ")).filter(part => part != "")
 }
+
+pub fn verdict_after(edit app: App, keys: Str) -> Text {
+  sidebar_of(frame_after(edit app, keys))[0]
+}

@@ -2,15 +2,12 @@
 import system { FakeDisk }
 import ./folders { file_text, saved }
 import ./samples { diagonal, drawn }
-import ./saver { Saver }
 import ./screens { app_for, app_with, frame_after, frame_after_search, screen_after }
-import ./screens { last_line_after, screen_in_time, sidebar_lines, sidebar_of, type_and_wait }
-import ./state { App }
-import ./storage
+import ./screens {
+  last_line_after, screen_in_time, sidebar_lines, sidebar_of, type_and_wait, verdict_after,
+}
 
 with Fs, Disk, FileInfo, FileControl = FakeDisk.new()
-
-fn verdict_after(edit app: App, keys: Str) -> Text { sidebar_of(frame_after(edit app, keys))[0] }
 
 test "s makes a starting cell, which the hints build on and testers are sent" {
   var app = app_with("#. .#")
@@ -79,94 +76,4 @@ test "the keys for starting cells are listed, and do nothing in the hints" {
   expect help.contains("add starting cells until it's ready")
   expect screen_after(edit app, " t{each("s", "S", "C")}").contains("HINT 1 OF")
   expect app.shop.puzzle.drawing == drawn("@... .#.. ..#. ....")
-}
-
-test "S gives the cat one starting cell, in one undo step" {
-  var app = app_for(samples.cat())
-  expect last_line_after(edit app, "j{"l".repeat(13)}suS") == "Added 1 starting cell."
-  expect verdict_after(edit app, "").starts_with("READY")
-  type_and_wait(edit app, "")
-  rows = saved().lines().map(row => copy row)
-  expect rows[1][10] == '@' or rows[2][11] == '@'
-  expect drawn(rows.join(" ").replace("@", "#")) == samples.cat()
-
-  expect last_line_after(edit app, "S") == "The puzzle is already ready."
-  expect verdict_after(edit app, "u") == "NEEDS A GUESS 16 cells left open"
-}
-
-test "S keeps a starting cell that's spare, and adds none that is" {
-  var app = app_with("#..x .#.. ..#.")
-  expect verdict_after(edit app, "") == "NEEDS A GUESS 9 cells left open"
-  expect last_line_after(edit app, "S") == "Added 2 starting cells."
-  type_and_wait(edit app, "")
-  expect saved() == "@..x\n.@..\n..#.\n"
-  expect verdict_after(edit app, "").starts_with("READY")
-  type_and_wait(edit app, "u")
-  expect saved() == "#..x\n.#..\n..#.\n"
-  type_and_wait(edit app, "r")
-  expect saved() == "@..x\n.@..\n..#.\n"
-  expect verdict_after(edit app, each("s", "jls")).starts_with("NEEDS A GUESS")
-}
-
-test "on a ready or blank puzzle, S only gives a notice" {
-  (rows, notice) = each(
-    ("## #.", "The puzzle is already ready."),
-    ("x. ..", "There's no picture to choose starting cells for."),
-  )
-
-  var app = app_with(rows)
-  expect last_line_after(edit app, "]}uS") == notice
-  expect last_line_after(edit app, "r") != "Nothing to redo."
-  _ = frame_after(edit app, "uu")
-  expect app.shop.puzzle.drawing == drawn(rows)
-}
-
-// Returns a copy with a folder of its own, so that both can save.
-fn twin_of(app: App) -> App {
-  App { ..app, saver: Saver(storage.open("twin", drawn(".")).0) }
-}
-
-test "S says that it's working, and moving the cursor changes nothing of what it adds" {
-  var app = app_for(diagonal(40)), unmoved = twin_of(app)
-  expect last_line_after(edit app, "jjSlj\x1b[C\x1b[Ahk").starts_with("Working")
-  expect app.shop.cursor.x == 1
-    and app.shop.cursor.y == 1
-    and app.shop.puzzle.drawing == diagonal(40)
-  screen = frame_after_search(edit app).text()
-  expect screen.contains("READY") and screen.lines()[23].trim() == "Added 39 starting cells."
-
-  _ = frame_after(edit unmoved, "S")
-  _ = frame_after_search(edit unmoved)
-  expect app.shop.puzzle.drawing == unmoved.shop.puzzle.drawing
-}
-
-test "any other key stops S with nothing added, and then does its usual job" {
-  key = each(
-    " ",
-    "L",
-    "\x1b[1;2C",
-    "]",
-    "s",
-    "C",
-    "u",
-    "r",
-    "n",
-    "t",
-    "e",
-    "E",
-    "?",
-    "q",
-    "z",
-    "\x1a",
-  )
-  var app = app_for(diagonal(40))
-  _ = frame_after(edit app, "]}u")
-  var without = twin_of(app)
-  expect last_line_after(edit app, "S").starts_with("Working")
-  screen = screen_after(edit app, key)
-  expect screen.lines()[..23] == screen_after(edit without, key).lines()[..23]
-  expect app.shop == without.shop and not screen.contains("Working")
-  if key == "z" {
-    expect screen.contains("Stopped, with no starting cells added.")
-  }
 }

@@ -2,6 +2,7 @@
 import tasks
 import extra/term_ui as ui
 import extra/tui { Event, Frame, Key }
+import ./background
 import ./canvas
 import ./drawings { Drawing }
 import ./exports
@@ -13,8 +14,6 @@ import ./state { App }
 import ./storage { Folder }
 import ./trail_view
 import ./workshop { Direction, Workshop }
-
-pub const search_pause = 5ms
 
 // This runs again after every key or timer, so the state only changes inside a handler, or in the
 // save that follows one.
@@ -30,16 +29,12 @@ pub fn show(edit app: App) {
 
     app.saver.before_key(app.shop.puzzle.drawing, event)
     app.notice = none  // A notice stays until the next key.
-    if app.shop.chooser is not none and not is_move(event) {
-      app.shop.stop_choosing()
-      app.notice = :stopped_choosing
-    }
-
+    if not is_move(event) { background.stop_choosing(edit app) }
     false
   })
 
   ui.row(gap: 1, () => grid_and_sidebar(app))
-  work_between_keys(edit app)
+  background.work_between_keys(edit app)
   app.saver.on_timer(app.shop.puzzle.drawing)
   match app.shown_hint {
     some(index) => app.shown_hint = trail_view.keys(index, app.shop.puzzle.deduction.hints.size)
@@ -64,33 +59,6 @@ fn last_line(app: App) {
   } else {
     ui.key_help()
   }
-}
-
-// The suggestions wait while starting cells are chosen, which would otherwise take longer.
-fn work_between_keys(edit app: App) {
-  if app.shop.chooser is not none {
-    if ui.every("choose", search_pause) { choose(edit app) }
-  } else if not app.shop.search.is_done() and ui.every("search", search_pause) {
-    app.shop.think()
-    if app.notice == :still_looking and not app.shop.search.is_looking_for_first() {
-      app.notice = none
-    }
-  }
-}
-
-fn start_choosing(edit app: App) {
-  if app.shop.start_choosing() {
-    choose(edit app)  // A small puzzle is done in this turn, before another key can stop it.
-  } else if app.shop.puzzle.verdict() is :ready {
-    app.tell("The puzzle is already ready.")
-  } else {
-    app.tell("There's no picture to choose starting cells for.")
-  }
-}
-
-fn choose(edit app: App) {
-  cells = app.shop.choose() else return
-  app.tell("Added {cells.size.with_noun("starting cell", "starting cells")}.")
 }
 
 fn grid_and_sidebar(app: App) {
@@ -147,12 +115,12 @@ fn drawing_keys(edit app: App) {
   }
 
   if ui.is_pressed(:char('s')) { app.shop.toggle_start() }
-  if ui.is_pressed(:char('S')) { start_choosing(edit app) }
+  if ui.is_pressed(:char('S')) { background.start_choosing(edit app) }
   if ui.is_pressed(:char('C')) and not app.shop.clear_starts() {
     app.tell("There are no starting cells to remove.")
   }
 
-  if ui.is_pressed(:char('n'), help: "next fix") { visit_next_fix(edit app) }
+  if ui.is_pressed(:char('n'), help: "next fix") { background.visit_next_fix(edit app) }
   if ui.is_pressed(:char('u'), help: "undo") and not app.shop.undo() {
     app.tell("Nothing to undo.")
   }
@@ -166,14 +134,6 @@ fn drawing_keys(edit app: App) {
     } else {
       app.tell("There are no hints, since no line settles a cell.")
     }
-  }
-}
-
-fn visit_next_fix(edit app: App) {
-  match app.shop.visit_next_fix() {
-    :moved => {}
-    :still_looking => if app.notice != :stopped_choosing { app.notice = :still_looking }
-    :none_helps => app.tell("There's no change to suggest.")
   }
 }
 

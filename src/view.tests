@@ -255,15 +255,6 @@ test "the verdict follows each stroke" {
   expect not screen.contains("READY")
 }
 
-test "suggestions appear by themselves, and n goes to the best" {
-  var app = app_with("... .#. ..#")
-  expect screen_after(edit app, "").contains("Trying 0 of 9…")
-  screen = frame_after_search(edit app).text()
-  expect screen.contains("+1 fill 1,3: ready") and screen.contains("1 [] ·+1 0")
-  expect screen_after(edit app, "n ").contains("READY")
-  expect screen_after(edit app, "n").contains("There's no change to suggest.")
-}
-
 test "t steps through the hints, and shows only what they've told" {
   var app = app_with("##.# .#.. ###.")
   first = screen_after(edit app, "th")
@@ -306,7 +297,7 @@ test "whatever is pressed, READY is on the screen only for a ready drawing" (cho
   keys = "hjklHJKL    []\{}urnt?sCS".char_list()
   for choice in choices.first_items(40) {
     session.send_keys("{keys[choice % keys.size]}")
-    session.advance(search_pause)
+    session.advance(background.search_pause)
     frame = render(edit app, edit session)
     is_ready = Puzzle(app.shop.puzzle.drawing).verdict() is :ready
     expect frame.text().contains("READY") == (is_ready and app.shown_hint is none)

@@ -135,10 +135,3 @@ test "among any keys, only E writes puzzle.non, and it changes nothing else" (
     }
   }
 }
-
-test "? lists E, and still fits on the screen" {
-  var app = app_with("#")
-  screen = screen_after(edit app, "?")
-  expect screen.contains("E                      export a .non file, for an app")
-  expect screen.contains("Press any key to go back.")
-}

@@ -7,6 +7,7 @@ import ./canvas
 import ./drawings { Drawing }
 import ./exports
 import ./grid { Line }
+import ./key_list
 import ./looks
 import ./puzzles { Puzzle }
 import ./sidebar
@@ -47,7 +48,7 @@ pub fn show(edit app: App) {
   if ui.is_pressed(:char('q'), help: "quit") { ui.quit() }
   if not app.saver.warning.is_empty() { ui.text(app.saver.warning, style: ui.theme().error) }
   last_line(app)
-  if app.is_help_open { help_dialog(edit app) }
+  if app.is_help_open { key_list.show(edit app.is_help_open) }
   app.saver.before_showing(app.shop.puzzle.drawing)
 }
 
@@ -158,33 +159,4 @@ fn crop_notice(before: Drawing, after: Drawing) -> Text? {
 
   if kinds.is_empty() { return none }
   "Removed {kinds.join(" and ")}: u brings {if filled + starts == 1 { "it" } else { "them" }} back."
-}
-
-const key_list = """
-  arrows, h j k l        move
-  Space                  fill or clear the cell
-  Shift-arrows, H J K L  move, and copy the cell along
-  [ ]  \{ }               narrower, wider, shorter, taller
-  s                      make or unmake a starting cell
-  S                      add starting cells until it's ready
-  C                      remove all the starting cells
-  u  r                   undo, redo
-  n                      go to the next suggested change
-  t                      step through the hints
-  Home  End              go to the first or the last hint
-  e                      export the puzzle and its hints
-  E                      export a .non file, for an app
-  q                      quit (the drawing saves itself)
-  """
-
-fn help_dialog(edit app: App) {
-  ui.dialog("help", "Keys", width: :fixed(62), gap: 1, () => {
-    ui.text(key_list)
-    ui.label("Press any key to go back.", style: ui.theme().muted)
-    ui.on_event(event => {
-      if event is not :key(_, :plain) { return false }
-      app.is_help_open = false
-      true
-    })
-  })
 }

@@ -285,13 +285,6 @@ test "a puzzle that's all starting cells is ready, has no hints, and can be expo
   expect file_text("puzzle.txt").contains("1 | # x\n1 | x #\n")
 }
 
-test "? lists the keys, and the key that closes the list doesn't draw" {
-  var app = app_with("..")
-  expect screen_after(edit app, "?").contains("narrower, wider, shorter, taller")
-  expect not screen_after(edit app, " ").contains("narrower")
-  expect app.shop.puzzle.drawing == drawn("..")
-}
-
 test "whatever is pressed, READY is on the screen only for a ready drawing" (choices: List<u8>) {
   var app = app_with("#.. .#. ..#"), session = ui.Session.new((80, 24))
   keys = "hjklHJKL    []\{}urnt?sCS".char_list()

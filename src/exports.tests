@@ -2,7 +2,7 @@
 import io
 import system { FakeDisk }
 import extra/term_ui as ui
-import ./folders { file_text, file_text_if_any, put_file, saved }
+import ./folders { file_text, file_text_if_any, saved }
 import ./non_file
 import ./puzzles { Puzzle }
 import ./samples { Sample, drawn }

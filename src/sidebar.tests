@@ -3,7 +3,10 @@ import system { FakeDisk }
 import ./drawings { Drawing }
 import ./model
 import ./samples { Sample, slow_to_solve }
-import ./screens { app_for, app_with, clue_text, frame_after, frame_after_search, sidebar_of }
+import ./screens {
+  app_for, app_with, clue_text, frame_after, frame_after_search, screen_after, sidebar_of,
+  verdict_after,
+}
 import ./state { App }
 
 with Fs, Disk, FileInfo, FileControl = FakeDisk.new()
@@ -148,4 +151,16 @@ test "nor does a narrow screen split a clue's number, or take a digit from it" {
       expect not line.replace("99", "").contains("9")
     }
   }
+}
+
+test "a starting cell on the cat helps, and its sidebar still shows everything" {
+  var app = app_for(samples.cat())
+  expect verdict_after(edit app, "j{"l".repeat(13)}sj") == "NEEDS A GUESS 4 cells left open"
+  expect screen_after(edit app, "").lines()[2].char_list()[29..31] == [' ', 'x']
+
+  frame = frame_after_search(edit app)
+  paragraphs = sidebar_of(frame)
+  expect paragraphs[1].ends_with("never found 1 starting cell @@ filled, x empty")
+  expect paragraphs[2].count(":") == 5 and not paragraphs.any(text => text.contains("…"))
+  expect paragraphs[3].ends_with("Row 3: 7 1 Column 14: 2 2")
 }

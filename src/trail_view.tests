@@ -3,9 +3,25 @@ import ./clues { Mark }
 import ./drawings { Drawing }
 import ./model
 import ./samples { Sample, drawn, slow_to_solve, slow_to_stall }
-import ./screens { app_for, app_with, frame_after, sidebar_of }
+import ./screens { app_for, app_with, frame_after, screen_after, sidebar_of }
 
 with Fs, Disk, FileInfo, FileControl = FakeDisk.new()
+
+test "t steps through the hints, and shows only what they've told" {
+  var app = app_with("##.# .#.. ###.")
+  first = screen_after(edit app, "th")
+  expect first.contains("HINT 1 OF 6") and first.contains("1 ####><## 2 1")
+  expect first.lines()[23].starts_with("left earlier")
+  expect first.contains("3 ░░░░░░░░ 3")
+
+  second = screen_after(edit app, "l")
+  expect second.contains("1 ████ ·██ 2 1") and second.contains("3 ░░####░░ 3")
+  expect screen_after(edit app, "llllll").contains("Solved.")
+
+  // Keys don't draw while the hints are on show.
+  expect screen_after(edit app, " ut").contains("READY")
+  expect app.shop.puzzle.drawing == drawn("##.# .#.. ###.")
+}
 
 test "only the last hint says how the puzzle ends" {
   var app = app_with("##. .## ..#")

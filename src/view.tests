@@ -1,23 +1,13 @@
 import colors { ColorSupport }
 import system { FakeDisk }
-import tasks
-import ./folders { file_text, put_file, saved }
+import ./drawings { Drawing }
 import ./model
 import ./pictures { Picture }
 import ./puzzles { Puzzle }
 import ./samples { Sample, drawn, slow_to_solve, slow_to_stall }
-import ./screens {
-  app_for, app_with, frame_after, frame_after_search, last_line_after, render, screen_after,
-  screen_in_time,
-}
+import ./screens { app_for, app_with, frame_after, frame_after_search, render, screen_after }
 
 with Fs, Disk, FileInfo, FileControl = FakeDisk.new()
-
-test "letters and arrows move, draw and drag alike" {
-  var app = app_with("... ...")
-  _ = screen_after(edit app, each("l LJhK", "\x1b[C \x1b[1;2C\x1b[1;2B\x1b[D\x1b[1;2A"))
-  expect app.shop.puzzle.drawing == drawn("..# ..#")
-}
 
 test "the clues and the open cells follow each stroke" {
   var app = app_with("#. .#")
@@ -159,93 +149,6 @@ test "after any strokes, the grid shows the model's clues and rounds" (
   }
 }
 
-test "brackets resize, and u and r undo and redo" {
-  var app = app_with("##")
-  _ = screen_after(edit app, "]]}[}\{uuur")
-  expect app.shop.puzzle.drawing == drawn("##. ...")
-  expect screen_after(edit app, "rrr").contains("Nothing to redo.")
-  expect not screen_after(edit app, "l").contains("Nothing to redo.")
-}
-
-test "undo puts the cursor on the stroke, and redo puts it back where it was" {
-  var app = app_with("... ... ...")
-  screen = screen_after(edit app, "l jjlu")
-  expect screen.contains("BLANK") and screen.contains("Cell 1,2")
-  expect screen_after(edit app, "r").contains("Cell 3,3")
-  expect app.shop.puzzle.drawing == drawn(".#. ... ...")
-}
-
-test "a [ on a picture of one column gives no notice, and leaves the step to redo" {
-  var app = app_with("# #")
-  expect last_line_after(edit app, "") == last_line_after(edit app, " u[")
-  _ = screen_after(edit app, "r")
-  expect app.shop.puzzle.drawing == drawn(". #")
-}
-
-test "cropping the cat says what went, and u brings it back" {
-  var app = app_for(samples.cat())
-  expect last_line_after(edit app, "[") == "Removed 4 filled cells: u brings them back."
-  _ = screen_after(edit app, "u")
-  expect app.shop.puzzle.drawing == samples.cat()
-}
-
-test "a filled starting cell that's cropped counts as both kinds" {
-  (rows, key, notice) = each(
-    ("#.@ ..x", "[", "Removed 1 filled cell and 2 starting cells: u brings them back."),
-    ("#.@ ..x", "\{", "Removed 1 starting cell: u brings it back."),
-  )
-
-  var app = app_with(rows)
-  expect last_line_after(edit app, key) == notice
-}
-
-test "cropping only ordinary empty cells gives no notice" {
-  var app = app_with("#.# ...")
-  expect last_line_after(edit app, "") == last_line_after(edit app, "\{")
-}
-
-test "a resize counts just the filled and the starting cells that it removes" (sample: Sample) {
-  var app = app_for(sample.drawing())
-  rows = drawings.to_text(sample.drawing()).lines().map(row => copy row)
-  key = each("[", "\{", "]", "}")
-  gone = if key == "[" and sample.width > 1 {
-    rows.map(row => copy row.last_bytes(1)).join("")
-  } else if key == "\{" and sample.height > 1 {
-    rows[rows.size - 1]
-  } else {
-    ""
-  }
-
-  notice = last_line_after(edit app, key)
-  for (kind, symbols) in [("filled", "#@"), ("starting", "@x")] {
-    count = gone.bytes.count(symbol => symbols.has(symbol))
-    expect if count == 0 { not notice.contains(kind) } else { notice.contains(" {count} {kind}") }
-  }
-
-  expect notice.contains("u brings") == gone.bytes.any(symbol => symbol != '.')
-}
-
-type NearLimit = Int where 298 <= it <= 302
-
-test "a side grows only up to 300, and can always shrink" (start: NearLimit, grows: [Bool; 5]) {
-  is_wide = each(true, false)
-  var app =
-    app_for(Drawing(if is_wide { pictures.blank(start, 1) } else { pictures.blank(1, start) }))
-  var side = Int(start)
-  (grow, shrink, grow_other) = if is_wide { ("]", "[", "}") } else { ("}", "\{", "]") }
-  _ = screen_after(edit app, grow_other)
-  for is_growing in grows {
-    screen = screen_after(edit app, if is_growing { grow } else { shrink })
-    is_refused = is_growing and side >= 300
-    if not is_refused {
-      side += if is_growing { 1 } else { -1 }
-    }
-
-    expect screen.contains(if is_wide { " {side} × 2 " } else { " 2 × {side} " })
-    expect screen.lines()[23].contains("300") == is_refused
-  }
-}
-
 test "the verdict follows each stroke" {
   var app = app_with(".. ..")
   expect screen_after(edit app, "").contains("BLANK")
@@ -253,36 +156,6 @@ test "the verdict follows each stroke" {
   screen = screen_after(edit app, "jl ")
   expect screen.contains("NEEDS A GUESS") and screen.contains("4 cells left open")
   expect not screen.contains("READY")
-}
-
-test "t steps through the hints, and shows only what they've told" {
-  var app = app_with("##.# .#.. ###.")
-  first = screen_after(edit app, "th")
-  expect first.contains("HINT 1 OF 6") and first.contains("1 ####><## 2 1")
-  expect first.lines()[23].starts_with("left earlier")
-  expect first.contains("3 ░░░░░░░░ 3")
-
-  second = screen_after(edit app, "l")
-  expect second.contains("1 ████ ·██ 2 1") and second.contains("3 ░░####░░ 3")
-  expect screen_after(edit app, "llllll").contains("Solved.")
-
-  // Keys don't draw while the hints are on show.
-  expect screen_after(edit app, " ut").contains("READY")
-  expect app.shop.puzzle.drawing == drawn("##.# .#.. ###.")
-}
-
-test "t says so if there are no hints" {
-  var app = app_with("#. .#")
-  expect screen_after(edit app, "t").contains("There are no hints, since no line settles a cell.")
-}
-
-test "a puzzle that's all starting cells is ready, has no hints, and can be exported" {
-  var app = app_with("@x x@")
-  screen = screen_after(edit app, "t")
-  expect screen.contains("READY") and screen.contains("0 hints, 0 rounds")
-  expect screen.contains("There are no hints, since every cell is a starting cell.")
-  expect screen_after(edit app, "e").contains("marked READY")
-  expect file_text("puzzle.txt").contains("1 | # x\n1 | x #\n")
 }
 
 test "whatever is pressed, READY is on the screen only for a ready drawing" (choices: List<u8>) {

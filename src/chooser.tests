@@ -44,7 +44,7 @@ test "by the slow model, the cells are enough, none is spare, and one is used if
   expect_good_choice(sparse(6, 5, seed), model_solves)
 }
 
-test "so it is for every 4 by 3 picture" {
+test "by the slow model, the choice is a good one for every 4 by 3 picture" {
   for cells in model.all_fillings(12) {
     expect_good_choice(
       Drawing(grid.filled_by(4, 3, cell => cells[cell.y * 4 + cell.x])),
@@ -53,7 +53,7 @@ test "so it is for every 4 by 3 picture" {
   }
 }
 
-test "and by the real solver, for larger pictures" (seed: u64) {
+test "by the real solver, the choice is a good one for larger pictures" (seed: u64) {
   expect_good_choice(sparse(12, 10, seed), drawing => Puzzle(drawing).deduction.is_complete())
 }
 

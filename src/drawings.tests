@@ -21,7 +21,7 @@ test "line ends from other editors are accepted" {
   expect parse("#.\n.#") == drawn("#. .#")
 }
 
-test "anything else is refused, with its line" {
+test "text that isn't a drawing is refused, with the line that's wrong" {
   expect parse(each("", "\n\n")) fails :no_cells
   expect parse("#.\n#{each("X", "o")}") fails :bad_character(2)
   expect parse("#.\n#.\n#") fails :uneven(3)

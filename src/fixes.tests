@@ -52,7 +52,7 @@ test "each nearby cell is tried once, outward from the cursor" (sample: Sample, 
   expect order.map(cell => (cell.x - focus.x).abs() + (cell.y - focus.y).abs()).is_sorted()
 }
 
-test "it suggests the five nearby changes that most help the slow model" (seed: u64) {
+test "the search suggests the five nearby changes that most help the slow model" (seed: u64) {
   drawing = Sample { width: 5, height: 4, seed }.drawing()
   var search = search_of(drawing), expected = List<Fix>()
   open_now = model_open_count(drawing)

@@ -39,14 +39,14 @@ fn expect_same_as_model(truth: [Bool], is_shown: [Bool]) {
   expect deduce(clues.clue_of(truth), known) == model.deduce_by_trying(truth, known)
 }
 
-test "it agrees with trying every filling, on every line of up to 6 cells" {
+test "deduction agrees with trying every filling, on every line of up to 6 cells" {
   fillings = model.all_fillings(each(1..=6))
   for truth in fillings {
     for is_shown in fillings { expect_same_as_model(truth, is_shown) }
   }
 }
 
-test "it agrees with trying every filling, on lines of 11 cells" (
+test "deduction agrees with trying every filling, on lines of 11 cells" (
   truth: [Bool; 11],
   dice: [u8; 11],
 ) {

@@ -28,7 +28,7 @@ test "a puzzle that needs its starting cells isn't READY, since the file has non
   expect text_of(drawn("@. .#")).starts_with("title \"NOT READY\"\n")
 }
 
-test "one whose starting cells are all spare is READY" {
+test "a puzzle whose starting cells are all spare is READY" {
   expect text_of(drawn("@.# .x.")) == text_of(drawn("#.# ..."))
 }
 

@@ -6,7 +6,7 @@ test "a puzzle is ready if deduction finishes it" {
   expect Puzzle(drawn(each("#", "##", ".#. ### .#."))).verdict() is :ready
 }
 
-test "it isn't ready if it needs a guess, even with only one solution" {
+test "a puzzle isn't ready if it needs a guess, even with only one solution" {
   expect Puzzle(drawn(each("#. .#", "#..# .##."))).verdict() is :stalled
 }
 

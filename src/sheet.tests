@@ -28,7 +28,7 @@ test "a ready puzzle has its clues, an empty grid and its hints in order" {
     """
 }
 
-test "any other says that it isn't ready" {
+test "the sheet of a puzzle that isn't ready says so" {
   expect sheet_of("#. .#").lines()[1] == "NOT READY: the hints leave 4 cells open."
   expect sheet_of(".. ..").lines()[1] == "NOT READY: nothing is drawn."
 }

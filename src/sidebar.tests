@@ -113,7 +113,7 @@ test "the longest suggestion for a picture of 30 by 30 stays on one line" {
   expect lines_on_screen(edit app, 16).any(line => line.ends_with(": 100 open…"))
 }
 
-test "it says so if no single change helps" {
+test "the sidebar says so if no single change helps" {
   var app = app_with("#..#.. .#..#. ..#..# #..#.. .#..#. ..#..#")
   expect sidebar_of(frame_after_search(edit app))[2] == "No single change nearby helps."
 }
@@ -141,7 +141,7 @@ test "a short screen leaves out whole lines of the sidebar, and never part of on
   }
 }
 
-test "nor does a narrow screen split a clue's number, or take a digit from it" {
+test "a narrow screen never splits a clue's number, or takes a digit from it" {
   // No other number in the sidebar has a 9 in it.
   var app = app_with("{"#".repeat(99)}.".repeat(7) + "#")
   _ = frame_after(edit app, each("", "t"))

@@ -38,11 +38,11 @@ fn expect_same_as_model(drawing: Drawing) {
   expect deduction.open_count() == expected.open_count()
 }
 
-test "it settles just what the slow model does, in the same rounds" (sample: Sample) {
+test "the solver settles just what the slow model does, in the same rounds" (sample: Sample) {
   expect_same_as_model(sample.drawing())
 }
 
-test "it keeps to the slow model over many rounds" {
+test "the solver keeps to the slow model over many rounds" {
   (rows, rounds) = each((slow_to_solve, 10), (slow_to_stall, 9))
   expect_same_as_model(drawn(rows))
   expect solved(rows).round_count() == rounds

@@ -83,6 +83,6 @@ test "each step shows the model's hint, and just the cells told so far" (sample:
   expect_trail_matches_model(sample.drawing())
 }
 
-test "so does each step of a long trail, whether it's solved or stalls" {
+test "each step of a long trail shows the model's hint, whether it's solved or stalls" {
   expect_trail_matches_model(drawn(each(slow_to_solve, slow_to_stall)))
 }

@@ -4,8 +4,8 @@ import ./state { App }
 import ./storage { Folder }
 
 pub fn write_sheet(app: App) -> Text {
-  app.saver.folder.export(app.shop.puzzle) catch e { return "Not exported: {e}" }
-  "{exported_to(storage.export_name, app.shop.puzzle)}."
+  app.saver.folder.export_sheet(app.shop.puzzle) catch e { return "Not exported: {e}" }
+  "{exported_to(storage.sheet_name, app.shop.puzzle)}."
 }
 
 // Without its starting cells, a ready puzzle may not be ready.

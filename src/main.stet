@@ -74,7 +74,7 @@ fn main() -> u8 {
     files.read,
     Folder.save,
     Folder.rescue,
-    Folder.export,
+    Folder.export_sheet,
     Folder.export_non,
   ]
 

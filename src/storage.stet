@@ -8,7 +8,7 @@ import ./puzzles { Puzzle }
 import ./sheet
 
 const drawing_name = "drawing.txt"
-pub const export_name = "puzzle.txt"
+pub const sheet_name = "puzzle.txt"
 pub const non_name = "puzzle.non"
 
 // How long to wait for another session that's writing the same file. It may be frozen, and no key
@@ -38,10 +38,12 @@ pub StorageError is Shown {
   }
 }
 
+fn drawing_path(folder: Path) -> Path { "{folder}/{drawing_name}" }
+
 // Returns the folder and its drawing, or `fresh` if it has none yet. This writes nothing.
 pub fn open(path: Path, take fresh: Drawing) -> (Folder, Drawing) {
   refuse_linked_drawing(path)
-  contents = io.read("{path}/{drawing_name}") catch io.Error { reason: :missing, .. } {
+  contents = io.read(drawing_path(path)) catch io.Error { reason: :missing, .. } {
     return (Folder { path, saved: fresh, own_contents: [] }, fresh)
   }
 
@@ -51,12 +53,17 @@ pub fn open(path: Path, take fresh: Drawing) -> (Folder, Drawing) {
 
 // A link could lead to a file that an export replaces.
 fn refuse_linked_drawing(folder: Path) {
-  found = file_details.metadata("{folder}/{drawing_name}", follow: false)
+  found = file_details.metadata(drawing_path(folder), follow: false)
   if found?.kind == :link { fail StorageError.linked }
 }
 
 pub fn Folder.needs_save(self, drawing: Drawing) -> Bool { @saved != drawing }
 
+// Replaces drawing.txt, unless it holds somebody else's work. That takes two looks at the file:
+// 1. This one asks whether its contents are the session's own. It comes before the new text is
+//    counted as such, and before any wait for another session.
+// 2. Another program could still write before this session gets its turn, so `replace_if_unchanged`
+//    then asks whether the file is still as it was seen.
 pub fn Folder.save(edit self, drawing: Drawing) {
   // A drawing only counts as saved once its text has been written, and after a failure none does.
   claim if succeeds { @saved == drawing } else { @saved is none }
@@ -76,7 +83,7 @@ pub fn Folder.save(edit self, drawing: Drawing) {
   if not @needs_save(drawing) { return }
   @saved = none
   io.make_folders(@path)
-  file: Path = "{@path}/{drawing_name}"
+  file = drawing_path(@path)
   seen = file_changes.snapshot(file)
   if seen.bytes is some(found) and not @own_contents.has(found) {
     fail StorageError.changed_elsewhere
@@ -121,7 +128,7 @@ pub fn Folder.save_on_exit(edit self, drawing: Drawing) {
   claim never uses files except [file_changes.snapshot, Folder.save]
 
   if @has_written {
-    seen = file_changes.snapshot("{@path}/{drawing_name}")
+    seen = file_changes.snapshot(drawing_path(@path))
     if seen.bytes != drawings.to_text(drawing).into_bytes() { @saved = none }
   }
 
@@ -153,8 +160,8 @@ pub fn Folder.rescue(self, drawing: Drawing) -> Text {
 }
 
 // The clues and the hints go in one file, so that they're always for the same drawing.
-pub fn Folder.export(self, puzzle: Puzzle) {
-  @write_export("{@path}/{export_name}", sheet.to_text(puzzle))
+pub fn Folder.export_sheet(self, puzzle: Puzzle) {
+  @write_export("{@path}/{sheet_name}", sheet.to_text(puzzle))
 }
 
 pub fn Folder.export_non(self, puzzle: Puzzle) {

@@ -62,6 +62,8 @@ table symbol(is_filled: Bool, is_start: Bool) -> u8 {
 }
 
 pub fn to_text(drawing: Drawing) -> Text {
+  claim not result.is_empty()
+
   var text = ""
   for y, row in drawing.picture.rows {
     for x, is_filled in row { text.push(symbol(is_filled, drawing.starts.rows[y][x])) }

@@ -2,6 +2,7 @@
 import file_changes { Snapshot }
 import file_details
 import io
+import system { Disk }
 import ./drawings { Drawing }
 import ./non_file
 import ./puzzles { Puzzle }
@@ -68,8 +69,8 @@ pub fn Folder.save(edit self, drawing: Drawing) {
   // A drawing only counts as saved once its text has been written, and after a failure none does.
   claim if succeeds { @saved == drawing } else { @saved is none }
   claim if succeeds and old @saved != drawing {
-    any replace_if_unchanged(_, _, written) returned _ {
-      written == drawings.to_text(drawing).bytes
+    any replace_if_unchanged(_, path, written) returned _ {
+      path == drawing_path(@path) and written == drawings.to_text(drawing).bytes
     }
   }
 
@@ -101,24 +102,27 @@ pub fn Folder.save(edit self, drawing: Drawing) {
 // Snapshot's own method waits for its turn without end, and a deadline around it would also cut off
 // a slow disk's syncs. This limits just the wait.
 fn replace_if_unchanged(seen: Snapshot, file: Path, contents: [u8]) {
-  claim if succeeds { io.update returned _ }
-  claim before replacement(compared, _, written) { compared == seen and written == contents }
+  proved require not contents.is_empty()
+  claim if succeeds {
+    any io.update(path, _, _, _) returned _ { path == file }
+  }
+
+  // A claim can't name what a closure gives back to `io.update`, so this one looks at the disk. A
+  // file that already has these bytes isn't written again.
+  claim if succeeds and seen.bytes != contents {
+    any Disk.write_at(_, _, written) returned :done { written == contents }
+  }
+
   claim never uses files except [io.update]
 
-  io.update(
-    file,
-    wait: longest_wait,
-    f: found => replacement(seen, found, contents),
-  ) catch io.Error { reason: :busy, .. } {
+  io.update(file, wait: longest_wait, f: found => {
+    claim if found == seen.bytes { succeeds and result == contents } else { fails }
+
+    if found != seen.bytes { fail StorageError.changed_elsewhere }
+    copy contents
+  }) catch io.Error { reason: :busy, .. } {
     fail StorageError.busy
   }
-}
-
-fn replacement(seen: Snapshot, found: [u8]?, contents: [u8]) -> List<u8> {
-  claim if found == seen.bytes { succeeds and result == contents } else { fails }
-
-  if found != seen.bytes { fail StorageError.changed_elsewhere }
-  copy contents
 }
 
 // Like `save`, but looks again at a file that this session has written, since another program may

@@ -44,13 +44,9 @@ pub type Workshop {
   claim if @chooser is some(running) {
     running.trial.puzzle == @puzzle and @puzzle.verdict() is :stalled
   }
-  // Whatever replaces the drawing keeps the old one, a single undo or redo away.
-  claim every method {
-    was = old @puzzle.drawing
-    @puzzle.drawing == was or ends_with(@past, was) or ends_with(@undone, was)
-  }
   // Only undo shortens the history. Anything else that changes the drawing adds the old one to it.
-  claim every method except [undo] {
+  // `go_to` is just the last step of a change, so the methods that call it answer for it.
+  claim every method except [undo, go_to] {
     (@puzzle == old @puzzle and @past == old @past)
       or adds_one(old @past, @past, old @puzzle.drawing)
   }
@@ -129,10 +125,7 @@ pub fn Workshop.undo(edit self) -> Bool {
 
   version = @past.pop() else return false
   @undone.push(@current_version())
-  @puzzle = Frozen.of(Puzzle(version.drawing.value))
-  @cursor = version.cursor
-  @search = Search(@puzzle, @cursor)
-  @chooser = none
+  @go_to(version.drawing.value, version.cursor)
   true
 }
 
@@ -143,10 +136,7 @@ pub fn Workshop.redo(edit self) -> Bool {
 
   version = @undone.pop() else return false
   @past.push(@current_version())
-  @puzzle = Frozen.of(Puzzle(version.drawing.value))
-  @cursor = version.cursor
-  @search = Search(@puzzle, @cursor)
-  @chooser = none
+  @go_to(version.drawing.value, version.cursor)
   true
 }
 
@@ -215,8 +205,16 @@ fn Workshop.change_to(edit self, take drawing: Drawing) {
   @past.push(@current_version())
   @undone.clear()
   picture = drawing.picture
-  @cursor = Cell { x: min(@cursor.x, picture.width - 1), y: min(@cursor.y, picture.height - 1) }
+  cursor = Cell { x: min(@cursor.x, picture.width - 1), y: min(@cursor.y, picture.height - 1) }
+  @go_to(drawing, cursor)
+}
+
+// The one place where the puzzle is replaced. All work on the old one is dropped.
+fn Workshop.go_to(edit self, take drawing: Drawing, cursor: Cell) {
+  proved require drawing.picture.has(cursor)
+
   @puzzle = Frozen.of(Puzzle(drawing))
+  @cursor = cursor
   @search = Search(@puzzle, @cursor)
   @chooser = none
 }

@@ -88,10 +88,12 @@ fn open_hints(edit app: App) {
 
 fn move_edge(edit app: App, direction: Direction) {
   before = app.shop.puzzle
-  if not app.shop.move_edge(direction) {
-    app.tell("A side can't grow past {workshop.max_side} cells.")
-  } else if crop_notice(before.drawing, app.shop.puzzle.drawing) is some(notice) {
-    app.tell(notice)
+  match app.shop.move_edge(direction) {
+    :resized => if crop_notice(before.drawing, app.shop.puzzle.drawing) is some(notice) {
+      app.tell(notice)
+    }
+    :too_small => {}
+    :too_large => app.tell("A side can't grow past {workshop.max_side} cells.")
   }
 }
 

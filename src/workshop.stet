@@ -102,19 +102,24 @@ pub fn Workshop.drag(edit self, direction: Direction) {
   if @puzzle.picture().at(@cursor) != ink { @toggle() }
 }
 
-// Moves the right or the bottom edge by one cell, unless that would leave no cells. Returns false
-// if it would grow a side past the limit.
-pub fn Workshop.move_edge(edit self, direction: Direction) -> Bool {
-  claim @puzzle.picture().width <= max(old @puzzle.picture().width, 300)
-  claim @puzzle.picture().height <= max(old @puzzle.picture().height, 300)
-  claim result or self == old self
+pub type Resize = resized | too_small | too_large
 
-  width = Side.of(@puzzle.picture().width + direction.dx) else return true
-  height = Side.of(@puzzle.picture().height + direction.dy) else return true
-  if direction is :right and width > max_side { return false }
-  if direction is :down and height > max_side { return false }
+// The 300 is README.md's promise, and is written out so that raising `max_side` breaks the proof.
+spec fn is_within_limit(side: Int, earlier: Int) -> Bool { side <= max(earlier, 300) }
+
+// Moves the right or the bottom edge by one cell, unless that would leave no cells or grow a side
+// past the limit.
+pub fn Workshop.move_edge(edit self, direction: Direction) -> Resize {
+  claim is_within_limit(@puzzle.picture().width, old @puzzle.picture().width)
+  claim is_within_limit(@puzzle.picture().height, old @puzzle.picture().height)
+  claim result is :resized or self == old self
+
+  width = Side.of(@puzzle.picture().width + direction.dx) else return :too_small
+  height = Side.of(@puzzle.picture().height + direction.dy) else return :too_small
+  if direction is :right and width > max_side { return :too_large }
+  if direction is :down and height > max_side { return :too_large }
   @change_to(@puzzle.drawing.resized(width, height))
-  true
+  :resized
 }
 
 // Returns false if there's nothing to undo.

@@ -20,7 +20,8 @@ test "dragging draws from a filled cell, and erases from an empty one" {
 test "cropping brings the cursor in, stops at one cell, and can be undone" {
   var shop = Workshop(drawn(".#"))
   shop.move(:right)
-  for direction in [Direction.left, :left, :up] { expect shop.move_edge(direction) }
+  expect shop.move_edge(:left) is :resized
+  for direction in [Direction.left, :up] { expect shop.move_edge(direction) is :too_small }
   expect shop.puzzle.drawing == drawn(".") and shop.cursor == Cell { x: 0, y: 0 }
   expect shop.undo() and shop.puzzle.drawing == drawn(".#") and not shop.undo()
 }
@@ -34,8 +35,8 @@ test "drawing on a starting cell changes what it tells, and dragging copies only
 
 test "cropping removes starting cells, and only undo brings them back" {
   var shop = Workshop(drawn("#. .@"))
-  expect shop.move_edge(:left) and shop.puzzle.drawing == drawn("# .")
-  expect shop.move_edge(:right) and shop.puzzle.drawing == drawn("#. ..")
+  expect shop.move_edge(:left) is :resized and shop.puzzle.drawing == drawn("# .")
+  expect shop.move_edge(:right) is :resized and shop.puzzle.drawing == drawn("#. ..")
   expect shop.undo() and shop.undo() and shop.puzzle.drawing == drawn("#. .@")
 }
 
@@ -43,7 +44,7 @@ test "a new stroke leaves nothing to redo" {
   var shop = Workshop(drawn(".."))
   shop.toggle()
   expect shop.undo()
-  expect shop.move_edge(:down)
+  expect shop.move_edge(:down) is :resized
   expect not shop.redo()
 }
 

@@ -156,6 +156,6 @@ fn open_cells(puzzle: Puzzle) -> List<Cell> {
   }
 
   board = puzzle.deduction.board
-  cells = board.cells().filter(cell => board.at(cell) is :unknown).reversed()
+  cells = board.cells_where(cell => board.at(cell) is :unknown).reversed()
   cells.sorted_by(cell => puzzle.picture().at(cell))
 }

@@ -57,6 +57,8 @@ pub fn mark_of(is_filled: Bool) -> Mark {
 // What's known about each cell.
 pub type Board = Grid<Mark>
 
+pub fn is_complete(board: Board) -> Bool { board.rows.all(row => not row.has(:unknown)) }
+
 // All that a solver is given. `start` knows just the starting cells.
 pub data Clues { rows: List<Clue>, columns: List<Clue>, start: Board }
   where rows.size == start.height and columns.size == start.width

@@ -13,7 +13,7 @@ pub fn Drawing.new(take picture: Picture) -> Drawing {
 }
 
 pub fn Drawing.with_ink_toggled(self, cell: Cell) -> Drawing {
-  Drawing { picture: pictures.toggled(@picture, cell), starts: @starts }
+  Drawing { picture: grid.toggled(@picture, cell), starts: @starts }
 }
 
 pub fn Drawing.with_start_toggled(self, cell: Cell) -> Drawing {
@@ -24,7 +24,7 @@ pub fn Drawing.with_start_toggled(self, cell: Cell) -> Drawing {
     }
   }
 
-  Drawing { picture: @picture, starts: pictures.toggled(@starts, cell) }
+  Drawing { picture: @picture, starts: grid.toggled(@starts, cell) }
 }
 
 pub fn Drawing.with_starts_added(self, cells: [Cell]) -> Drawing {

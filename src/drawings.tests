@@ -5,8 +5,7 @@ test "a saved drawing reads back the same" (sample: Sample) {
 }
 
 test "a picture is saved as a line for each row" {
-  expect to_text(Drawing(pictures.toggled(pictures.blank(3, 2), Cell { x: 2, y: 0 })))
-    == "..#\n...\n"
+  expect to_text(Drawing(grid.toggled(pictures.blank(3, 2), Cell { x: 2, y: 0 }))) == "..#\n...\n"
 }
 
 test "@ is a filled starting cell, and x an empty one" {

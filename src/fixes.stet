@@ -78,18 +78,7 @@ pub fn Search.new(take puzzle: Frozen<Puzzle>, focus: Cell) -> Search {
 fn cells_near_stall(board: Board) -> List<Cell> {
   claim every cell: Cell { result.has(cell) == is_nearby(board, cell) }
 
-  var cells = List<Cell>()
-  for y in 0..board.height {
-    for x in 0..board.width {
-      invariant every cell: Cell {
-        cells.has(cell) == (is_nearby(board, cell) and (cell.y < y or (cell.y == y and cell.x < x)))
-      }
-
-      if touches_open_cell(board, Cell { x, y }) { cells.push(Cell { x, y }) }
-    }
-  }
-
-  cells
+  board.cells_where(cell => touches_open_cell(board, cell))
 }
 
 fn touches_open_cell(board: Board, cell: Cell) -> Bool {

@@ -37,18 +37,19 @@ pub fn filled_by<T: Plain>(width: Side, height: Side, value: fn(Cell) -> T) -> G
 
 pub fn Grid.has(self, cell: Cell) -> Bool { 0 <= cell.x < @width and 0 <= cell.y < @height }
 
-// Returns every cell, in reading order.
-pub fn Grid.cells(self) -> List<Cell> {
-  claim every cell: Cell { result.has(cell) == @has(cell) }
+// Returns the cells that pass a test, in reading order.
+pub fn Grid.cells_where(self, is_wanted: pure fn(Cell) -> Bool uses nothing) -> List<Cell> {
+  claim every cell: Cell { result.has(cell) == (@has(cell) and is_wanted(cell)) }
 
   var cells = List<Cell>()
   for y in 0..@height {
     for x in 0..@width {
       invariant every cell: Cell {
-        cells.has(cell) == (@has(cell) and (cell.y < y or (cell.y == y and cell.x < x)))
+        is_passed = cell.y < y or (cell.y == y and cell.x < x)
+        cells.has(cell) == (@has(cell) and is_passed and is_wanted(cell))
       }
 
-      cells.push(Cell { x, y })
+      if is_wanted(Cell { x, y }) { cells.push(Cell { x, y }) }
     }
   }
 
@@ -58,6 +59,17 @@ pub fn Grid.cells(self) -> List<Cell> {
 pub fn Grid.at<T: Plain>(self, cell: Cell) -> T { @rows[cell.y][cell.x] }
 
 pub fn Grid.set<T: Plain>(edit self, cell: Cell, value: T) { @rows[cell.y][cell.x] = value }
+
+pub fn toggled(flags: Grid<Bool>, cell: Cell) -> Grid<Bool> {
+  claim result.width == flags.width and result.height == flags.height
+  claim every other: Cell {
+    if flags.has(other) { (result.at(other) != flags.at(other)) == (other == cell) }
+  }
+
+  var changed = flags
+  changed.set(cell, not flags.at(cell))
+  changed
+}
 
 pub fn Grid.line<T: Plain>(self, line: Line) -> List<T> {
   match line {

@@ -1,5 +1,5 @@
 // The picture that testers are to arrive at.
-import ./grid { Cell, Grid, Side }
+import ./grid { Grid, Side }
 
 // A cell is true if it's filled.
 pub type Picture = Grid<Bool>
@@ -12,15 +12,4 @@ pub fn is_blank(picture: Picture) -> Bool {
   }
 
   picture.rows.all(row => not row.has(true))
-}
-
-pub fn toggled(picture: Picture, cell: Cell) -> Picture {
-  claim result.width == picture.width and result.height == picture.height
-  claim every other: Cell {
-    if picture.has(other) { (result.at(other) != picture.at(other)) == (other == cell) }
-  }
-
-  var changed = picture
-  changed.set(cell, not picture.at(cell))
-  changed
 }

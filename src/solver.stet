@@ -190,7 +190,7 @@ pub fn Hint.settled(self) -> List<Size> {
   positions
 }
 
-pub fn Deduction.is_complete(self) -> Bool { @board.rows.all(row => not row.has(:unknown)) }
+pub fn Deduction.is_complete(self) -> Bool { clues.is_complete(@board) }
 
 // Returns how many cells would need a guess.
 pub fn Deduction.open_count(self) -> Int {

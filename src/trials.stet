@@ -152,7 +152,7 @@ pub fn Trial.is_complete(self) -> Bool {
   claim if @has_ended() { result == is_enough(@puzzle, @added) }
 
   proof complete_is_full(@board)
-  @board.rows.all(row => not row.has(:unknown))
+  clues.is_complete(@board)
 }
 
 fn Trial.next_due(self) -> Size? {

@@ -112,7 +112,7 @@ pub proof fn board_is_an_end(puzzle: Puzzle) {
 }
 
 pub proof fn complete_is_full(board: Board) {
-  claim board.rows.all(row => not row.has(:unknown)) == is_full(board)
+  claim clues.is_complete(board) == is_full(board)
 
   prove if is_full(board) {
     every row in board.rows {

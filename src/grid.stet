@@ -15,6 +15,11 @@ pub fn Line.cell(self, at: Int) -> Cell {
   }
 }
 
+// Returns the line that crosses this one, this far along it.
+pub fn Line.crossing(self, at: Int) -> Line {
+  if self is :row(_) { :column(at) } else { :row(at) }
+}
+
 pub fn Line.title(self) -> Text {
   match self {
     :row(y) => "Row {y + 1}"
@@ -36,6 +41,20 @@ pub fn filled_by<T: Plain>(width: Side, height: Side, value: fn(Cell) -> T) -> G
 }
 
 pub fn Grid.has(self, cell: Cell) -> Bool { 0 <= cell.x < @width and 0 <= cell.y < @height }
+
+// A list with an item for each line has the rows' first, and then the columns'.
+pub fn Grid.line_count(self) -> Int { @height + @width }
+
+pub fn Grid.index_of(self, line: Line) -> Int {
+  match line {
+    :row(y) => y
+    :column(x) => @height + x
+  }
+}
+
+pub fn Grid.line_at(self, index: Int) -> Line {
+  if index < @height { :row(index) } else { :column(index - @height) }
+}
 
 // Returns the cells that pass a test, in reading order.
 pub fn Grid.cells_where(self, is_wanted: pure fn(Cell) -> Bool uses nothing) -> List<Cell> {
@@ -104,4 +123,11 @@ test "rows read left to right, and columns top to bottom" {
   expect numbers.line(:column(2)) == [99, 12]
   expect numbers.at(Line.column(1).cell(1)) == 11
   expect numbers.has(Cell { x: 2, y: 1 }) and not numbers.has(Cell { x: 1, y: 2 })
+}
+
+test "lines are numbered from the first row to the last column" {
+  flags = filled_by(3, 2, _ => false)
+  lines = List.filled_by(flags.line_count(), index => flags.line_at(index))
+  expect lines == [:row(0), :row(1), :column(0), :column(1), :column(2)]
+  expect lines.map(line => flags.index_of(line)) == [0, 1, 2, 3, 4]
 }

@@ -109,41 +109,36 @@ pub fn solve(given: Clues) -> Deduction {
   claim counts_rounds(result.hints)
 
   var deduction = Deduction.new(given)
-  lines = all_lines(given)
 
   // A line is only worth another look once a line that crosses it has settled one of its cells.
-  var is_due = List.filled(lines.size, true), round = 0
+  var is_due = List.filled(given.start.line_count(), true), round = 0
   while is_due.has(true) {
     // So when none is due, every line is exhausted.
     invariant only_due_lines_can_give(deduction.given, deduction.board, is_due)
     invariant due_lines_are_in_round(deduction, is_due, 0, round + 1)
 
     round += 1
-    for index, line in lines {
+    for index in 0..given.start.line_count() {
       invariant deduction.given == given
         and only_due_lines_can_give(deduction.given, deduction.board, is_due)
       invariant counts_rounds(deduction.hints)
       invariant due_lines_are_in_round(deduction, is_due, index, round)
 
       if not replace(edit is_due[index], false) { continue }
-      first_crossing = if line is :row(_) { given.height() } else { 0 }
-      make_due(edit is_due[first_crossing..], deduction.look_at(line, round))
+      line = given.start.line_at(index)
+      make_crossings_due(edit is_due, given.start, line, deduction.look_at(line, round))
     }
   }
 
   deduction
 }
 
-fn make_due(edit is_due: [Bool], positions: [Size]) {
-  claim every at, was_due in old is_due { is_due[at] == (was_due or positions.has(at)) }
+fn make_crossings_due(edit is_due: [Bool], board: Board, line: Line, positions: [Size]) {
+  claim every index, was_due in old is_due {
+    is_due[index] == (was_due or any at in positions { index == board.index_of(line.crossing(at)) })
+  }
 
-  for at in positions { is_due[at] = true }
-}
-
-// Returns the rows and then the columns.
-fn all_lines(given: Clues) -> List<Line> {
-  rows = List.filled_by(given.height(), y => Line.row(y))
-  rows + List.filled_by(given.width(), x => Line.column(x))
+  for at in positions { is_due[board.index_of(line.crossing(at))] = true }
 }
 
 fn Deduction.new(given: Clues) -> Deduction { Deduction { given, board: given.start, hints: [] } }

@@ -103,7 +103,7 @@ pub fn Trial.new(take puzzle: Frozen<Puzzle>, cells: [Cell]) -> Trial {
 
   proof board_is_an_end(puzzle)
   board = puzzle.deduction.board
-  is_due = List.filled(board.height + board.width, false)
+  is_due = List.filled(board.line_count(), false)
   var trial = Trial { puzzle, added: [], board, is_due }
   for cell in cells { trial.add(cell) }
   trial
@@ -115,8 +115,8 @@ pub fn Trial.add(edit self, cell: Cell) {
 
   @added.push(cell)
   @board.set(cell, clues.mark_of(@puzzle.picture().at(cell)))
-  @is_due[cell.y] = true
-  @is_due[@board.height + cell.x] = true
+  @is_due[@board.index_of(:row(cell.y))] = true
+  @is_due[@board.index_of(:column(cell.x))] = true
 }
 
 // Looks at one more line. Returns false if no line has anything more to give.
@@ -126,7 +126,7 @@ pub fn Trial.advance(edit self) -> Bool {
   claim result or @has_ended()
 
   index = @next_due() else return false
-  line: Line = if index < @board.height { :row(index) } else { :column(index - @board.height) }
+  line = @board.line_at(index)
   before = @board.line(line)
   after = line_solver.deduce(@puzzle.given().of(line), before)
   proof step_is_true(@puzzle.given(), @puzzle.picture(), line, before, after)
@@ -136,13 +136,22 @@ pub fn Trial.advance(edit self) -> Bool {
     step_stays_within(@puzzle.given(), @puzzle.picture(), end, line, before, after)
   }
 
-  first_crossing = if line is :row(_) { @board.height } else { 0 }
   for at, mark in after {
-    if mark != before[at] { @is_due[first_crossing + at] = true }
+    if mark != before[at] { @is_due[@board.index_of(line.crossing(at))] = true }
   }
 
   @board.set_line(line, after)
   @is_due[index] = false
+
+  // Spelling out which lines are left exhausted makes the proof of `Trial`'s last claim quick.
+  prove is_line_exhausted(@puzzle.given(), @board, line)
+  prove every other: Line {
+    if is_line_exhausted(@puzzle.given(), old @board, other) {
+      is_line_exhausted(@puzzle.given(), @board, other)
+        or any at, mark in after { mark != before[at] and other == line.crossing(at) }
+    }
+  }
+
   @turn = index
   true
 }

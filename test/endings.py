@@ -3,11 +3,11 @@
 
 Only a real terminal can hang up or stop taking output, and only a real signal kills.
 """
-import pathlib
 import signal
 import termios
 import time
 
+from pictures import new_drawing
 from terminals import Session
 
 LEAVE_FULL_SCREEN = b"\x1b[?1049l"
@@ -34,10 +34,8 @@ def terminate_on_stuck_terminal(session):
 
 
 def check(end):
-    folder = pathlib.Path(end.__name__)
-    folder.mkdir()
-    drawing = folder / "drawing.txt"
-    drawing.write_text("...\n...\n...\n")
+    drawing = new_drawing(end.__name__, "...\n...\n...\n")
+    folder = drawing.parent
     with Session(folder) as session:
         session.wait_until(lambda: b"Found in round" in session.output)
         session.terminal.write(b" ")

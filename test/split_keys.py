@@ -3,16 +3,14 @@
 
 The second piece is in time, but the program only comes to look for it after the limit has passed.
 """
-import pathlib
 import select
 import time
 
-from shown_strokes import shaded
+from pictures import new_drawing, shaded, text_of
 from terminals import Session
 
-drawing = pathlib.Path("shaded/drawing.txt")
-drawing.parent.mkdir()
-drawing.write_text(shaded(400))
+picture = text_of(shaded(400))
+drawing = new_drawing("shaded", picture)
 with Session(drawing.parent) as session:
     session.wait_for("Trying", 60)
     for column, cut in [(2, 1), (3, 2)]:
@@ -26,4 +24,4 @@ with Session(drawing.parent) as session:
         session.wait_for(f"Cell 1,{column}", 20)
     session.terminal.write(b"q")
     assert session.wait_for_end() == 0
-assert drawing.read_text() == shaded(400)
+assert drawing.read_text() == picture

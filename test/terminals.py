@@ -10,16 +10,17 @@ import time
 
 
 class Session:
-    def __init__(self, folder):
+    def __init__(self, folder, rows=24, columns=80, stderr=None):
+        """Complaints go to the terminal too, unless `stderr` is a file for them."""
         ours, self.theirs = pty.openpty()
         self.terminal = open(ours, "r+b", buffering=0)
         self.output = b""
-        fcntl.ioctl(self.theirs, termios.TIOCSWINSZ, struct.pack("HHHH", 24, 80, 0, 0))
+        fcntl.ioctl(self.theirs, termios.TIOCSWINSZ, struct.pack("HHHH", rows, columns, 0, 0))
         self.child = subprocess.Popen(
             [os.environ["PROGRAM"], folder],
             stdin=self.theirs,
             stdout=self.theirs,
-            stderr=self.theirs,
+            stderr=stderr or self.theirs,
             start_new_session=True,
             preexec_fn=lambda: fcntl.ioctl(0, termios.TIOCSCTTY, 0),
         )

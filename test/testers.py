@@ -3,55 +3,18 @@
 
 It reads only the exported text, and checks each hint with a line solver of its own.
 """
-import fcntl
 import functools
 import itertools
-import os
-import pathlib
-import pty
 import random
 import re
-import select
-import struct
-import subprocess
-import termios
 import time
 
+from pictures import diagonal, new_drawing, noise, staircase, text_of
+from terminals import Session
 
-def run(folder, *steps):
-    """Starts the program on a terminal. Each step waits for it to show some text, and types keys.
 
-    Returns how many seconds each step waited.
-    """
-    ours, theirs = pty.openpty()
-    fcntl.ioctl(theirs, termios.TIOCSWINSZ, struct.pack("HHHH", 40, 120, 0, 0))
-    child = subprocess.Popen([os.environ["PROGRAM"], folder], stdin=theirs, stdout=theirs)
-    os.close(theirs)
-
-    def read():
-        assert select.select([ours], [], [], 30)[0], "the program has stopped responding"
-        try:
-            return os.read(ours, 1 << 16)
-        except OSError:
-            return b""
-
-    try:
-        times = [time.monotonic()]
-        for shown, keys in steps:
-            output = b""
-            while shown.encode() not in output:
-                more = read()
-                assert more, f"it ended without showing {shown}"
-                output += more
-            times.append(time.monotonic())
-            os.write(ours, keys.encode())
-        while read():
-            pass
-        assert child.wait(30) == 0
-        return [later - earlier for earlier, later in zip(times, times[1:])]
-    finally:
-        child.kill()
-        os.close(ours)
+def large_screen(folder):
+    return Session(folder, rows=40, columns=120)
 
 
 def runs(cells):
@@ -129,25 +92,15 @@ def check_stalled(told, rows, columns):
             assert can_fit(clue, line[:at] + mark + line[at + 1:]), f"{clue} settles more of {line}"
 
 
-def noise(width, height, density):
-    rng = random.Random(2)
-    return ["".join(".#"[rng.random() < density] for _ in range(width)) for _ in range(height)]
-
-
-def staircase(steps):
-    """A picture that takes about one round for each step."""
-    return ["#" + "." * y + "##" + "." * (steps - 1 - y) for y in range(steps)]
-
-
 def check(picture, shown, verdict):
-    width, height = len(picture[0]), len(picture)
-    folder = pathlib.Path(f"{width}x{height}")
-    folder.mkdir()
-
     # The file differs from the picture in its first cell, which Space puts right.
-    text = "\n".join(picture) + "\n"
-    (folder / "drawing.txt").write_text({"#": ".", ".": "#"}[text[0]] + text[1:])
-    run(folder, (shown, " eEq"))
+    text = text_of(picture)
+    name = f"{len(picture[0])}x{len(picture)}"
+    folder = new_drawing(name, {"#": ".", ".": "#"}[text[0]] + text[1:]).parent
+    with large_screen(folder) as session:
+        session.wait_for(shown)
+        session.terminal.write(b" eEq")
+        assert session.wait_for_end() == 0
     assert (folder / "drawing.txt").read_text() == text
     check_export(folder, picture, verdict)
     check_non(folder, picture, verdict)
@@ -205,11 +158,16 @@ def deduce(clue, known):
 
 def check_chosen(name, picture, sample_size):
     """Presses S, and checks the export, the time taken and that a sample of the cells is needed."""
-    folder = pathlib.Path(name)
-    folder.mkdir()
-    text = "\n".join(picture) + "\n"
-    (folder / "drawing.txt").write_text(text)
-    _, waited = run(folder, ("Found in round", "S"), ("Added", "eEq"))
+    text = text_of(picture)
+    folder = new_drawing(name, text).parent
+    with large_screen(folder) as session:
+        session.wait_for("Found in round")
+        start_time = time.monotonic()
+        session.terminal.write(b"S")
+        session.wait_for("Added")
+        waited = time.monotonic() - start_time
+        session.terminal.write(b"eEq")
+        assert session.wait_for_end() == 0
     assert waited < 5, f"S took {waited} s for {name}"
     saved = (folder / "drawing.txt").read_text()
     assert saved.replace("@", "#").replace("x", ".") == text
@@ -225,17 +183,13 @@ def check_chosen(name, picture, sample_size):
         assert stalls(rows, columns, without), f"{name}'s cell {y + 1},{x + 1} is spare"
 
 
-def diagonal(side):
-    return ["." * y + "#" + "." * (side - 1 - y) for y in range(side)]
-
-
-check(noise(100, 100, 0.66), "Found in round", "READY")
+check(noise(100, 100, 0.66, seed=2), "Found in round", "READY")
 check(staircase(200), "Found in round", "READY")
-check(noise(40, 25, 0.5), "Try at", "NOT READY")
+check(noise(40, 25, 0.5, seed=2), "Try at", "NOT READY")
 
 # Keys still work in the middle of a search that would take an hour.
-check(noise(300, 300, 0.5), "Trying", "NOT READY")
+check(noise(300, 300, 0.5, seed=2), "Trying", "NOT READY")
 
 check_chosen("diagonal", diagonal(30), sample_size=29)
-check_chosen("noise", noise(30, 30, 0.3), sample_size=5)
+check_chosen("noise", noise(30, 30, 0.3, seed=2), sample_size=5)
 check_chosen("stripes", [("#.." * 11)[y % 3:][:30] for y in range(30)], sample_size=5)

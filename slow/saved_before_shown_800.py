@@ -7,6 +7,6 @@ import pathlib
 import sys
 
 sys.path.insert(0, str(pathlib.Path(__file__).parent.parent / "test"))
-from shown_strokes import check
+from saved_before_shown import check
 
 check(800, pause=1, patience=300)

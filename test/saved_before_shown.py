@@ -3,27 +3,15 @@
 
 Solving takes no time in a simulated test, so only in the built program can it hold up a save.
 """
-import pathlib
-import random
 import time
 
+from pictures import new_drawing, shaded, text_of
 from terminals import Session
 
 
-def shaded(side):
-    """A picture that's slow to solve, and needs a guess."""
-    rng = random.Random(1)
-    return "".join(
-        "".join(".#"[rng.random() < 0.6 + 0.25 * x / side] for x in range(side)) + "\n"
-        for _ in range(side)
-    )
-
-
 def check(side, pause, patience):
-    picture = shaded(side)
-    drawing = pathlib.Path(f"shaded-{side}") / "drawing.txt"
-    drawing.parent.mkdir()
-    drawing.write_text(picture)
+    picture = text_of(shaded(side))
+    drawing = new_drawing(f"shaded-{side}", picture)
     assert picture[0] == "#"
     stroked = "." + picture[1:]
     new_clue = [str(len(run)) for run in stroked[:side].split(".") if run]

@@ -5,6 +5,7 @@ Solving takes no time in a simulated test, so only in the built program can it h
 """
 import time
 
+from builds import side_for_build
 from pictures import new_drawing, shaded, text_of
 from terminals import Session
 
@@ -29,5 +30,7 @@ def check(side, pause, patience):
 
 
 if __name__ == "__main__":
-    check(300, pause=0.5, patience=30)
-    check(400, pause=0.5, patience=60)  # A fast machine solves the first within the pause.
+    check(side_for_build(300), pause=0.5, patience=30)
+
+    # A fast machine solves the first within the pause.
+    check(side_for_build(400), pause=0.5, patience=60)

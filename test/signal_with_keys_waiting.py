@@ -6,10 +6,11 @@ Solving takes no time in a simulated test, so only the built program can fall be
 import pathlib
 import signal
 
+from builds import complaints_in, side_for_build
 from pictures import new_drawing, noise, text_of
 from terminals import Session
 
-SIDE = 300
+SIDE = side_for_build(300)
 
 
 def stop_while_behind(stop_signal):
@@ -30,7 +31,7 @@ def stop_while_behind(stop_signal):
         session.child.send_signal(stop_signal)
         code = session.wait_for_end()
 
-    complaint = log.read_text()
+    complaint = complaints_in(log.read_text())
     assert code == -stop_signal and not complaint, (code, complaint)
     cells = changed_cells()
     assert len(cells) >= saved_count and cells == list(range(len(cells)))

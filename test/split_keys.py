@@ -6,10 +6,11 @@ The second piece is in time, but the program only comes to look for it after the
 import select
 import time
 
+from builds import side_for_build
 from pictures import new_drawing, shaded, text_of
 from terminals import Session
 
-picture = text_of(shaded(400))
+picture = text_of(shaded(side_for_build(400)))
 drawing = new_drawing("shaded", picture)
 with Session(drawing.parent) as session:
     session.wait_for("Trying", 60)

@@ -56,6 +56,9 @@ pub fn Grid.line_at(self, index: Int) -> Line {
   if index < @height { :row(index) } else { :column(index - @height) }
 }
 
+// Returns the index of the first line that crosses this one. The others follow it in order.
+pub fn Grid.first_crossing(self, line: Line) -> Int { @index_of(line.crossing(0)) }
+
 // Returns the cells that pass a test, in reading order.
 pub fn Grid.cells_where(self, is_wanted: pure fn(Cell) -> Bool uses nothing) -> List<Cell> {
   claim every cell: Cell { result.has(cell) == (@has(cell) and is_wanted(cell)) }
@@ -130,4 +133,5 @@ test "lines are numbered from the first row to the last column" {
   lines = List.filled_by(flags.line_count(), index => flags.line_at(index))
   expect lines == [:row(0), :row(1), :column(0), :column(1), :column(2)]
   expect lines.map(line => flags.index_of(line)) == [0, 1, 2, 3, 4]
+  expect lines.map(line => flags.first_crossing(line)) == [2, 2, 0, 0, 0]
 }

@@ -126,19 +126,17 @@ pub fn solve(given: Clues) -> Deduction {
 
       if not replace(edit is_due[index], false) { continue }
       line = given.start.line_at(index)
-      make_crossings_due(edit is_due, given.start, line, deduction.look_at(line, round))
+      make_due(edit is_due[given.start.first_crossing(line)..], deduction.look_at(line, round))
     }
   }
 
   deduction
 }
 
-fn make_crossings_due(edit is_due: [Bool], board: Board, line: Line, positions: [Size]) {
-  claim every index, was_due in old is_due {
-    is_due[index] == (was_due or any at in positions { index == board.index_of(line.crossing(at)) })
-  }
+fn make_due(edit is_due: [Bool], positions: [Size]) {
+  claim every at, was_due in old is_due { is_due[at] == (was_due or positions.has(at)) }
 
-  for at in positions { is_due[board.index_of(line.crossing(at))] = true }
+  for at in positions { is_due[at] = true }
 }
 
 fn Deduction.new(given: Clues) -> Deduction { Deduction { given, board: given.start, hints: [] } }

@@ -136,8 +136,9 @@ pub fn Trial.advance(edit self) -> Bool {
     step_stays_within(@puzzle.given(), @puzzle.picture(), end, line, before, after)
   }
 
+  first_crossing = @board.first_crossing(line)
   for at, mark in after {
-    if mark != before[at] { @is_due[@board.index_of(line.crossing(at))] = true }
+    if mark != before[at] { @is_due[first_crossing + at] = true }
   }
 
   @board.set_line(line, after)
